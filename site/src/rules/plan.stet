@@ -1,0 +1,96 @@
+// What a person decides: the route, who leads each part, and who understudies it.
+import ./choir { Door, Part, Singer, part_count }
+import ./route { Route }
+
+// A part's lead and then its understudies, in the order that they're asked.
+pub type Lineup { pub readonly singers: List<Singer> }
+  claim @singers.size >= 1
+  claim every singer: Singer { @singers.count(other => other == singer) <= 1 }
+
+// Returns none if there's no lead, or if somebody is listed twice.
+pub fn Lineup.of_singers(singers: [Singer]) -> Lineup? {
+  if singers.is_empty() { return none }
+  if Singer.all.any(singer => singers.count(other => other == singer) > 1) { return none }
+  Lineup { singers }
+}
+
+pub fn Lineup.lead(self) -> Singer { @singers[0] }
+
+pub fn Lineup.understudies(self) -> List<Singer> { @singers[1..] }
+
+fn Lineup.without(self, understudy: Singer) -> Lineup {
+  claim result.lead() == @lead()
+
+  Lineup { singers: [@lead()] + @singers[1..].filter(other => other != understudy) }
+}
+
+// A rank counts from 0, and one that's past the end means last.
+fn Lineup.with_understudy(self, singer: Singer, rank: Size) -> Lineup {
+  claim result.lead() == @lead()
+
+  if singer == @lead() { return self }
+  var singers = copy @without(singer).singers
+  singers.insert(min(rank + 1, singers.size), singer)
+  Lineup { singers }
+}
+
+// Each of the two takes the other's place, wherever either is listed.
+fn Lineup.exchanging(self, a: Singer, b: Singer) -> Lineup {
+  claim result.lead() == exchanged(@lead(), a, b)
+
+  Lineup { singers: @singers.map(singer => exchanged(singer, a, b)) }
+}
+
+fn exchanged(singer: Singer, a: Singer, b: Singer) -> Singer {
+  if singer == a { b } else if singer == b { a } else { singer }
+}
+
+pub type Plan { pub readonly route: Route, pub readonly lineups: List<Lineup> }
+  claim @lineups.size == part_count
+  claim have_different_leads(@lineups)
+
+fn have_different_leads(lineups: [Lineup]) -> Bool {
+  for later in 0..lineups.size {
+    for earlier in 0..later {
+      if lineups[earlier].lead() == lineups[later].lead() { return false }
+    }
+  }
+
+  true
+}
+
+// Returns none unless each part has a lineup, and nobody leads two.
+pub fn Plan.of_lineups(route: Route, lineups: [Lineup]) -> Plan? {
+  if lineups.size != part_count or not have_different_leads(lineups) { return none }
+  Plan { route, lineups }
+}
+
+pub fn Plan.lineup(self, part: Part) -> read Lineup { @lineups[Int(part)] }
+
+// Everything that a person can do to a plan.
+pub type Change =
+  | move_house(host: Singer, door: Door)
+  | set_lead(part: Part, singer: Singer)
+  | place_understudy(part: Part, singer: Singer, rank: Size)
+  | drop_understudy(part: Part, singer: Singer)
+
+pub fn Plan.apply(edit self, change: Change) {
+  match change {
+    :move_house(host, door) => @route.move(host, door)
+    :set_lead(part, singer) => @set_lead(part, singer)
+    :place_understudy(part, singer, rank) =>
+      @lineups[Int(part)] = @lineup(part).with_understudy(singer, rank)
+    :drop_understudy(part, singer) => @lineups[Int(part)] = @lineup(part).without(singer)
+  }
+}
+
+// If the new lead was understudying this part or leading another, the old lead takes that place.
+fn Plan.set_lead(edit self, part: Part, singer: Singer) {
+  claim @lineup(part).lead() == singer
+
+  previous = @lineup(part).lead()
+  @lineups = @lineups.map(lineup => {
+    is_affected = lineup.lead() == previous or lineup.lead() == singer
+    if is_affected { lineup.exchanging(previous, singer) } else { lineup }
+  })
+}
