@@ -1,0 +1,102 @@
+// One stop on the route, and the notes that each singer makes there.
+import ./carols { Carol }
+import ./casting { Cast, cast_at }
+import ./choir { Door, Part, Singer, door_count }
+import ./music { Key, Line, Step }
+import ./plan { Plan }
+
+pub type Visit {
+  pub readonly carol: Carol,
+  pub readonly door: Door,
+  pub readonly host: Singer,
+  // Those who are still out, including the host.
+  pub readonly present: List<Singer>,
+  pub readonly cast: Cast,
+}
+
+pub fn Visit.new(carol: Carol, plan: Plan, door: Door) -> Visit {
+  hosts = plan.route.hosts
+  Visit { carol, door, host: hosts[door], present: hosts[door..], cast: cast_at(plan, door) }
+}
+
+pub fn evening(carol: Carol, plan: Plan) -> List<Visit> {
+  claim result.size == door_count
+  claim every door in 0..door_count { result[door] == Visit(carol, plan, door) }
+
+  var visits = List<Visit>()
+  for door in 0..door_count { visits.push(Visit(carol, plan, door)) }
+  visits
+}
+
+pub fn Visit.key(self) -> Key { @carol.key_for(@host) }
+
+pub fn Visit.line(self) -> read Line { @carol.line_at(@door) }
+
+pub fn Visit.written_pitch(self, part: Part, step: Step) -> Int {
+  step.note_for(part).pitch_in(@key())
+}
+
+// Those who are present and have no part. They hold the lanterns.
+pub fn Visit.idle(self) -> List<Singer> { @present.filter(singer => @cast.part_of(singer) is none) }
+
+pub type Reach = comfortable | too_high | too_low
+
+pub fn reach(singer: Singer, pitch: Int) -> Reach {
+  if pitch > singer.highest {
+    :too_high
+  } else if pitch < singer.lowest {
+    :too_low
+  } else {
+    :comfortable
+  }
+}
+
+// Whether a singer would have every note of a part at this door, whoever is cast in it.
+pub fn Visit.suits(self, singer: Singer, part: Part) -> Bool {
+  @line().steps.all(step => reach(singer, @written_pitch(part, step)) == :comfortable)
+}
+
+// A note as it comes out. A singer who can't reach the written pitch sticks at their own limit.
+pub data Sung { start: Int, length: Int, syllable: Text, pitch: Int, reach: Reach }
+
+// All that a singer sings at this door. The sound is made from these notes alone.
+pub fn Visit.notes_of(self, singer: Singer) -> List<Sung> {
+  // Nobody sings two notes at once.
+  claim every later in 0..result.size {
+    every earlier in 0..later {
+      result[earlier].start + result[earlier].length <= result[later].start
+    }
+  }
+
+  // No voice goes beyond its range.
+  claim every note in result { singer.lowest <= note.pitch <= singer.highest }
+
+  // Whoever has a part sings all of it, and as it's written wherever they can.
+  claim if @cast.part_of(singer) is some(part) {
+    result.size == @line().steps.size and every at, step in @line().steps {
+      written = @written_pitch(part, step)
+      result[at].start == step.start
+        and (result[at].pitch == written) == (singer.lowest <= written <= singer.highest)
+    }
+  } else {
+    result.is_empty()
+  }
+
+  part = @cast.part_of(singer) else return []
+  @line().steps.map(step => {
+    written = @written_pitch(part, step)
+    Sung {
+      start: step.start,
+      length: step.length,
+      syllable: step.syllable,
+      pitch: written.clamp(singer.lowest, singer.highest),
+      reach: reach(singer, written),
+    }
+  })
+}
+
+pub proof fn never_heard_again(carol: Carol, plan: Plan, door: Door, later: Door) {
+  claim if door < later {
+    evening(carol, plan)[later].notes_of(plan.route.hosts[door]).is_empty()
+  }
+}
