@@ -1,0 +1,78 @@
+// A door's verdict in words.
+import ./choir { Part, Singer }
+import ./music { pitch_name }
+import ./verdict { Merit, Strain, judge }
+import ./visit { Visit }
+
+// A complaint, and the pie that it cost.
+pub data Remark { merit: Merit, text: Text }
+
+pub fn complaints(visit: Visit) -> List<Remark> {
+  found = judge(visit)
+  if found.is_silent {
+    return [
+      Remark { merit: :tune, text: "Silence. Nobody who’s still out is listed for any part." },
+    ]
+  }
+
+  var remarks = List<Remark>()
+  if found.lost_notes > 0 {
+    remarks.push(Remark { merit: :tune, text: lost_tune(visit, found.lost_notes) })
+  }
+
+  if found.hollow_chords > 0 {
+    remarks.push(Remark {
+      merit: :harmony,
+      text: "{found.hollow_chords.with_noun("chord", "chords")} went hollow.",
+    })
+  }
+
+  if not found.neglected.is_empty() {
+    parts = in_words(found.neglected.map(part => Text(part.name)), "or")
+    text = "Nobody sang the {parts}, while {names(visit.idle())} stood by with a lantern."
+    remarks.push(Remark { merit: :harmony, text })
+  }
+
+  for strain in found.strains { remarks.push(Remark { merit: :ease, text: attempt(strain) }) }
+  remarks
+}
+
+fn lost_tune(visit: Visit, lost: Int) -> Text {
+  if visit.cast.singer_of(:melody) is none {
+    return "The tune vanished. Everyone who’s listed for the melody has gone home."
+  }
+
+  "The tune vanished for {lost} of its {visit.line().steps.size} notes."
+}
+
+fn attempt(strain: Strain) -> Text {
+  singer = strain.singer
+  notes = strain.notes.with_noun("note", "notes")
+  outcome = if strain.reach == :too_high {
+    "cracked on {notes} above {pitch_name(singer.highest)}"
+  } else {
+    "croaked on {notes} below {pitch_name(singer.lowest)}"
+  }
+
+  "{singer.title}, a {singer.voice}, attempted the {strain.part.name} line and {outcome}."
+}
+
+// Says who has taken up a part since the door before.
+pub fn handovers(before: Visit, visit: Visit) -> List<Text> {
+  Part.all.filter_map(part => {
+    previous = try before.cast.singer_of(part)
+    singer = try visit.cast.singer_of(part)
+    if singer == previous { return none }
+    "{singer.title} takes over the {part.name} from {previous.title}."
+  })
+}
+
+pub fn names(singers: [Singer]) -> Text {
+  in_words(singers.map(singer => Text(singer.title)), "and")
+}
+
+// Such as "a, b and c".
+fn in_words(items: [Text], conjunction: Str) -> Text {
+  if items.size < 2 { return items.join("") }
+  "{items[..items.size - 1].join(", ")} {conjunction} {items[items.size - 1]}"
+}

@@ -1,0 +1,36 @@
+import ./helpers { plan_after, plan_of }
+import ./carols { Carol }
+import ./choir { Door }
+import ./plan { Change }
+
+fn said_at(code: Str, door: Door) -> List<Text> {
+  complaints(Visit(:jingle, plan_of(code), door)).map(remark => remark.text)
+}
+
+test "each kind of fault is put into words" {
+  expect said_at("ACDEBFGH-C-B-D-E-AH", 4) == [
+    "The tune vanished. Everyone who’s listed for the melody has gone home.",
+    "10 chords went hollow.",
+    "Nobody sang the melody, alto or tenor, while Finn and Gus stood by with a lantern.",
+    "Bea, a soprano, attempted the bass line and croaked on 11 notes below C4.",
+    "Hugo, a bass, attempted the descant line and cracked on 11 notes above G3.",
+  ]
+  expect said_at("ACDEBFGH-F-H-B-G-A", 4)[0] == "The tune vanished for 10 of its 11 notes."
+  expect said_at("ABCDEFGH-A-B-C-D-E", 5)
+    == ["Silence. Nobody who’s still out is listed for any part."]
+}
+
+test "every pie that's withheld has its reason" (carol: Carol, changes: List<Change>, door: Door) {
+  visit = Visit(carol, plan_after(changes), door)
+  found = judge(visit)
+  for merit in Merit.all {
+    has_reason = found.is_silent or complaints(visit).any(remark => remark.merit == merit)
+    expect found.earns(merit) != has_reason
+  }
+}
+
+test "a chain of handovers is told in order" {
+  plan = plan_of("BACDEFGH-BD-H-DF-F-A")
+  expect handovers(Visit(:deck, plan, 0), Visit(:deck, plan, 1))
+    == ["Dot takes over the melody from Bea.", "Finn takes over the alto from Dot."]
+}

@@ -1,0 +1,48 @@
+import ./helpers { plan_of }
+import ./visit { evening }
+
+// The fifth house is Bea's, with Bea, Finn, Gus and Hugo still out. In its key of G, "Jingle bells"
+// has the chords G G G, Em Em Em, G G C, a passing note, and G.
+fn at_fifth_door(lineups: Str) -> Verdict {
+  judge(Visit(:jingle, plan_of("ACDEBFGH-{lineups}"), 4))
+}
+
+test "the melody alone has a hollow chord on each of its ten judged notes" {
+  found = at_fifth_door("B-C-D-E-A")
+  expect (found.lost_notes, found.hollow_chords) == (0, 10)
+  expect found.neglected == [:bass, :alto, :tenor, :descant]
+  expect Merit.all.filter(merit => found.earns(merit)) == [:tune, :ease]
+}
+
+test "melody and bass are hollow just where neither has the third" {
+  // That's under the three B's of E minor, the D of G major and the G of C major.
+  expect at_fifth_door("B-H-D-E-A").hollow_chords == 5
+}
+
+test "a note that's out of reach is lost from the tune" {
+  found = at_fifth_door("F-H-D-G-A")
+  expect found.lost_notes == 10
+  expect found.strains.first()
+    == Strain { singer: :finn, part: :melody, reach: :too_high, notes: 10 }
+}
+
+test "a note that's out of reach fills no chord" {
+  // The alto has the five thirds that melody and bass lack. Gus reaches only the last note's D.
+  expect at_fifth_door("B-H-F-E-A").hollow_chords == 1
+  expect at_fifth_door("B-H-G-E-A").hollow_chords == 5
+}
+
+test "a vacant part isn't held against a choir in which everyone is singing" {
+  expect at_fifth_door("B-H-F-G-A").neglected == []
+}
+
+test "silence earns nothing, even at the last door" {
+  door = each(5..8)
+  expect judge(Visit(:jingle, plan_of("ABCDEFGH-A-B-C-D-E"), door)).pies() == 0
+}
+
+test "each evening can be sung for all of its pies" {
+  expect pies_for(evening(:jingle, plan_of("FBGDHAEC-C-GH-DE-E-A"))) == 24
+  expect pies_for(evening(:deck, plan_of("BFHGADEC-C-HG-DE-FE-A"))) == 24
+  expect pies_for(evening(:wenceslas, plan_of("DHEBAGFC-C-HG-EB-GF-BA"))) == 24
+}
