@@ -1,6 +1,6 @@
 // What went wrong at a door, and how many mince pies the house hands out.
 import ./choir { Part, Singer, door_count }
-import ./music { Step }
+import ./music { Chord, Step }
 import ./visit { Reach, Visit, reach }
 
 // A note counts only if somebody has the part and can reach it.
@@ -10,9 +10,12 @@ pub fn is_heard(visit: Visit, part: Part, step: Step) -> Bool {
 }
 
 // Nobody expects a chord from the last singer, who's alone.
+pub fn expected_chord(visit: Visit, step: Step) -> Chord? {
+  if visit.door == door_count - 1 { none } else { step.chord }
+}
+
 pub fn is_hollow(visit: Visit, step: Step) -> Bool {
-  chord = step.chord else return false
-  if visit.door == door_count - 1 { return false }
+  chord = expected_chord(visit, step) else return false
   heard = Part.all.filter(part => is_heard(visit, part, step))
   not chord.is_filled_by(heard.map(part => step.note_for(part).pitch_in(:c)))
 }

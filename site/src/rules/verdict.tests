@@ -1,3 +1,5 @@
+import ./carols { Carol }
+import ./presets
 import ./helpers { plan_of }
 import ./visit { evening }
 
@@ -42,7 +44,6 @@ test "silence earns nothing, even at the last door" {
 }
 
 test "each evening can be sung for all of its pies" {
-  expect pies_for(evening(:jingle, plan_of("FBGDHAEC-C-GH-DE-E-A"))) == 24
-  expect pies_for(evening(:deck, plan_of("BFHGADEC-C-HG-DE-FE-A"))) == 24
-  expect pies_for(evening(:wenceslas, plan_of("DHEBAGFC-C-HG-EB-GF-BA"))) == 24
+  carol = each(Carol.all)
+  expect pies_for(evening(carol, presets.flawless_plan(carol))) == 24
 }

@@ -1,0 +1,108 @@
+// The score of the whole evening, with a row for each part and a column for each door.
+import ../planner
+import ../rules/choir { Part, Singer }
+import ../rules/verdict { Merit, most_pies }
+import ../rules/visit { Sung, Visit }
+import ./pie { Pie }
+
+pub view Overview() {
+  <section class="overview" aria-label="The evening’s score">
+    for part in Part.all {
+      <div class="band" data-part={part.name}>
+        <h2>{part.title}</h2>
+        <div class="doors">
+          for visit in planner.visits key visit.door { <PartCell visit={visit} part={part}/> }
+        </div>
+      </div>
+    }
+    <div class="band results">
+      <p class="total" role="status">
+        <Pie is_earned/>
+        <strong>"{planner.pies} of {most_pies} mince pies"</strong>
+      </p>
+      <div class="doors">
+        for visit in planner.visits key visit.door { <Outcome visit={visit}/> }
+      </div>
+    </div>
+  </section>
+}
+
+view PartCell(visit: Visit, part: Part) {
+  <div
+    class="slot"
+    role="presentation"
+    class.current={visit.door == planner.door}
+    on.click={planner.look_at(visit.door)}
+  >
+    if visit.cast.singer_of(part) is some(singer) {
+      <Voice singer={singer} notes={visit.notes_of(singer)} length={visit.line().length}/>
+    } else if part == :melody {
+      <p class="vacant faulty">"no tune"</p>
+    } else if planner.verdicts[visit.door].neglected.has(part) {
+      <p class="vacant faulty">"vacant"</p>
+    } else {
+      <p class="vacant"><span class="sr-only">"unsung"</span></p>
+    }
+  </div>
+}
+
+// A singer's name over the shape of what they sing. Someone who's stuck at their limit sings a flat
+// line.
+view Voice(singer: Singer, notes: List<Sung>, length: Int) {
+  live middle = (
+    (notes.map(note => note.pitch).min() else 0) + (notes.map(note => note.pitch).max() else 0)
+  ) / 2
+  live is_high = notes.any(note => note.reach == :too_high)
+  live is_low = notes.any(note => note.reach == :too_low)
+
+  <div class="voice singer-{singer.name}" class.faulty={@is_high or @is_low}>
+    <p>
+      <b>{singer.title}</b>
+      if @is_high { <small>" too high"</small> } else if @is_low { <small>" too low"</small> }
+    </p>
+    <svg viewBox="0 -9 {length} 18" preserveAspectRatio="none" aria-hidden="true">
+      for note in notes key note.start {
+        <rect
+          class.strained={note.reach != :comfortable}
+          x={note.start}
+          y={F64(@middle - note.pitch) - 1.0}
+          width={F64(note.length) - 0.35}
+          height="2.6"
+        />
+      }
+    </svg>
+  </div>
+}
+
+// A door's chords, as beads that are full or hollow, and the pies that it earned.
+view Outcome(visit: Visit) {
+  live found = planner.verdicts[visit.door]
+
+  <button
+    class="plain outcome slot"
+    class.current={visit.door == planner.door}
+    aria-pressed={visit.door == planner.door}
+    aria-label="Door {visit.door + 1}, {visit.host.title}’s house: {@found.pies()} of 3 pies"
+    on.click={planner.look_at(visit.door)}
+  >
+    <span class="chords">
+      for step in visit.line().steps key step.start {
+        if verdict.expected_chord(visit, step) is not none {
+          <i class.hollow={verdict.is_hollow(visit, step)}></i>
+        }
+      }
+    </span>
+    <small class.danger={@found.hollow_chords > 0}>
+      if @found.hollow_chords > 0 {
+        "{@found.hollow_chords} hollow"
+      } else if visit.present.size == 1 {
+        "solo"
+      } else {
+        "full chords"
+      }
+    </small>
+    <span class="pies">
+      for merit in Merit.all { <Pie is_earned={@found.earns(merit)}/> }
+    </span>
+  </button>
+}
