@@ -1,4 +1,5 @@
 import widgets/tabs
+import widgets/tooltips
 import ./planner
 import ./rules/carols { Carol }
 import ./views/door_report { DoorReport }
@@ -25,5 +26,6 @@ view Page() {
       <Overview/>
       <DoorReport/>
     </tabs.Panel>
+    <tooltips.Tooltips/>
   </main>
 }

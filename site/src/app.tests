@@ -1,5 +1,7 @@
 import test_tabs { css, open_tab }
-import ./page_helpers { look_at_door, row, total }
+import ./page_helpers {
+  add_understudy, choose_lead, lineup, look_at_door, route, row, shift, total,
+}
 
 with test_tabs
 
@@ -45,4 +47,66 @@ test "each carol has its own plan and keys" {
   expect tab.is_visible("At Dot’s house, in E major")
   expect row(tab, "melody")[..3] == ["Bea too low", "Bea", "Cleo"]
   expect total(tab) == "12 of 24 mince pies"
+}
+
+test "adding and removing an understudy changes who sings" {
+  tab = open_tab("/")
+  add_understudy(tab, "melody", "eli")
+  expect lineup(tab, "melody") == ["Bea", "Cleo", "Finn", "Eli"]
+  expect row(tab, "melody")[5..] == ["Eli too high", "Eli", "no tune"]
+  expect row(tab, "alto")[5] == "unsung"
+  tab.click("Remove Cleo from the melody")
+  expect row(tab, "melody")[1].starts_with("Finn") and row(tab, "tenor")[1] == "vacant"
+  expect tab.is_focused("Add an understudy for the melody")
+}
+
+test "the menu offers those who aren't listed, and shows where each is in range" {
+  tab = open_tab("/")
+  tab.click("Add an understudy for the bass")
+  expect tab.texts(css(".candidate b")) == ["Ada", "Bea", "Cleo", "Dot", "Eli", "Finn", "Hugo"]
+  expect tab.texts(css("[data-singer=finn] i")).join("") == "✕✓✕✕✓···"
+}
+
+test "understudies are asked in the order that they're put in" {
+  tab = open_tab("/")
+  shift(tab, "Finn as melody understudy", -1)
+  expect lineup(tab, "melody") == ["Bea", "Finn", "Cleo"]
+  expect row(tab, "melody")[1].starts_with("Finn")
+}
+
+test "choosing another part's lead swaps the two" {
+  tab = open_tab("/")
+  choose_lead(tab, "melody", "ada")
+  expect lineup(tab, "melody") == ["Ada", "Cleo", "Finn"]
+    and lineup(tab, "descant") == ["Bea", "Hugo"]
+}
+
+test "a house is dragged along the route, and takes its key with it" {
+  tab = open_tab("/")
+  tab.drag("Move Bea’s house", "Move Cleo’s house")
+  expect route(tab) == "ADCBFGEH"
+  expect tab.texts(css(".route small"))[..4] == ["in A♭", "in E", "in F", "in G"]
+  expect row(tab, "melody")[3].starts_with("Bea")
+}
+
+test "a move that's called off changes nothing" {
+  tab = open_tab("/")
+  tab.press_in("Move Bea’s house", "enter")
+  tab.press("right")
+  tab.press("escape")
+  choose_lead(tab, "melody", "bea")
+  expect route(tab) == "BADCFGEH" and tab.is_disabled("Undo")
+}
+
+test "each carol has its own undo and redo" {
+  tab = open_tab("/")
+  shift(tab, "Hugo’s house", -2)
+  tab.click("Deck the Halls tricky")
+  expect route(tab) == "CAEBDFGH" and tab.is_disabled("Undo")
+  tab.click("Jingle Bells gentle")
+  expect route(tab) == "BADCFHGE"
+  tab.click("Undo")
+  expect route(tab) == "BADCFGEH" and tab.is_disabled("Undo")
+  tab.click("Redo")
+  expect route(tab) == "BADCFHGE" and tab.is_disabled("Redo")
 }

@@ -6,3 +6,32 @@ pub fn row(tab: BrowserTab, part: Str) -> List<Text> { tab.texts(css("[data-part
 pub fn total(tab: BrowserTab) -> Text { tab.texts(css(".total strong")).join("") }
 
 pub fn look_at_door(tab: BrowserTab, number: Int) { tab.click(css(".outcome:nth-child({number})")) }
+
+pub fn route(tab: BrowserTab) -> Text {
+  tab.texts(css(".route b")).map(house => house.first_bytes(1)).join("")
+}
+
+// A part's lead, and then its understudies.
+pub fn lineup(tab: BrowserTab, part: Str) -> List<Text> {
+  tab.texts(css("[data-part={part}] .lead, [data-part={part}] .understudies b"))
+}
+
+pub fn add_understudy(tab: BrowserTab, part: Str, singer: Str) {
+  tab.click("Add an understudy for the {part}")
+  tab.click(css("[data-singer={singer}]"))
+}
+
+pub fn choose_lead(tab: BrowserTab, part: Str, singer: Str) {
+  tab.click(css("[data-part={part}] .lead"))
+  tab.click(css("[data-singer={singer}]"))
+}
+
+// Moves a house or an understudy with the keyboard, by a number of places to the right or the left.
+pub fn shift(tab: BrowserTab, name: Str, places: Int) {
+  tab.press_in("Move {name}", "enter")
+  for _ in 0..places.abs() {
+    tab.press(if places > 0 { "right" } else { "left" })
+  }
+
+  tab.press("enter")
+}

@@ -3,13 +3,20 @@ import ../planner
 import ../rules/choir { Part, Singer }
 import ../rules/verdict { Merit, most_pies }
 import ../rules/visit { Sung, Visit }
+import ./lineup_editor { LineupEditor }
+import ./route_editor { RouteEditor }
 import ./pie { Pie }
+import ./toolbar { Toolbar }
 
 pub view Overview() {
   <section class="overview" aria-label="The evening’s score">
+    <div class="band">
+      <Toolbar/>
+      <RouteEditor/>
+    </div>
     for part in Part.all {
       <div class="band" data-part={part.name}>
-        <h2>{part.title}</h2>
+        <LineupEditor part={part}/>
         <div class="doors">
           for visit in planner.visits key visit.door { <PartCell visit={visit} part={part}/> }
         </div>

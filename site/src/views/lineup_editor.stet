@@ -1,0 +1,115 @@
+// A part's lead and its understudies.
+import icons { Icon }
+import extra/sortable { Sortable }
+import widgets/menus
+import ../planner
+import ../rules/choir { Part, Singer }
+
+pub view LineupEditor(part: Part) {
+  live lineup = planner.plan.lineup(part)
+
+  <div class="lineup" role="group" aria-label={part.title}>
+    <h2>{part.title}</h2>
+    <div class="singers">
+      <LeadChoice part={part} lead={@lineup.lead()}/>
+      if @lineup.singers.size > 1 {
+        <span class="then">"then"</span>
+        <Understudies part={part} singers={@lineup.understudies()}/>
+      }
+      <UnderstudyChoice part={part} listed={@lineup.singers}/>
+    </div>
+  </div>
+}
+
+view LeadChoice(part: Part, lead: Singer) {
+  <menus.Select class="lead singer-{lead.name}" aria-label="{part.title} lead: {lead.title}">
+    view label() { {lead.title} }
+    <Hint>"Who leads the {part.name}?"</Hint>
+    for singer in Singer.all {
+      <menus.Option selected={singer == lead} on.click={planner.change(:set_lead(part, singer))}>
+        <Candidate singer={singer} part={part}/>
+      </menus.Option>
+    }
+  </menus.Select>
+}
+
+view Understudies(part: Part, singers: List<Singer>) {
+  <Sortable
+    class="understudies"
+    items={singers}
+    id={singer => singer}
+    name={singer => "{singer.title} as {part.name} understudy"}
+    label="{part.title} understudies"
+    flow={:across}
+    on.move={planner.change(:place_understudy(part, value.id, value.to.index))}
+  >
+    view row(singer) {
+      <b class="singer-{singer.name}">{singer.title}</b>
+      <button
+        class="plain drop"
+        aria-label="Remove {singer.title} from the {part.name}"
+        on.click={
+          planner.change(:drop_understudy(part, singer))
+          Window.focus("add-{part.name}")
+        }
+      >
+        <Icon name={icons.x}/>
+      </button>
+    }
+  </Sortable>
+}
+
+view UnderstudyChoice(part: Part, listed: List<Singer>) {
+  live unlisted = Singer.all.filter(singer => not listed.has(singer))
+
+  <menus.Menu id="add-{part.name}" class="add" aria-label="Add an understudy for the {part.name}">
+    view label() {
+      <Icon name={icons.plus}/>
+      if listed.size == 1 { "understudy" }
+    }
+    <Hint>
+      if @unlisted.is_empty() {
+        "Everyone is listed already."
+      } else {
+        "Who else could cover the {part.name}?"
+      }
+    </Hint>
+    for singer in @unlisted {
+      <menus.MenuItem on.click={planner.change(:place_understudy(part, singer, listed.size))}>
+        <Candidate singer={singer} part={part}/>
+      </menus.MenuItem>
+    }
+  </menus.Menu>
+}
+
+view Hint(children: view()) {
+  <p class="hint" role="presentation">
+    <b>children()</b>
+    <small>"✓ in range at that door, ✕ out of range, · gone home"</small>
+  </p>
+}
+
+// A singer, and how they would manage this part at each door.
+view Candidate(singer: Singer, part: Part) {
+  live suited = planner.visits
+    .filter(visit => visit.present.has(singer))
+    .map(visit => visit.suits(singer, part))
+
+  <span class="candidate singer-{singer.name}" data-singer={singer.name}>
+    <b>{singer.title}</b>
+    <small>" {singer.voice} "</small>
+    <span
+      class="fit"
+      role="img"
+      aria-label="in range at {@suited.count(it => it)} of {@suited.size.with_noun("door", "doors")}"
+    >
+      for door in 0..planner.visits.size {
+        match @suited.get(door) {
+          some(true) => <i class="suits">"✓"</i>
+          some(false) => <i class="strains">"✕"</i>
+          none => <i>"·"</i>
+        }
+      }
+    </span>
+  </span>
+}

@@ -1,0 +1,25 @@
+// The houses, to drag into the order of the route.
+import extra/sortable { Sortable }
+import ../planner
+import ../rules/choir { Door }
+
+pub view RouteEditor() {
+  <Sortable
+    class="doors route"
+    items={planner.plan.route.hosts}
+    id={host => host}
+    name={host => "{host.title}’s house"}
+    label="Route"
+    flow={:across}
+    on.move={
+      if Door.of(value.to.index) is some(door) { planner.change(:move_house(value.id, door)) }
+    }
+  >
+    view row(host) {
+      <span class="house singer-{host.name}">
+        <b>"{host.title}’s"</b>
+        <small>" in {planner.carol.key_for(host).title}"</small>
+      </span>
+    }
+  </Sortable>
+}

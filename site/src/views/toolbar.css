@@ -1,0 +1,1 @@
+.toolbar { display: flex; align-items: center; gap: .25rem; padding: .4rem .75rem .4rem 1rem; }
