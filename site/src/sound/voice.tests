@@ -1,0 +1,33 @@
+import ../rules/visit { Reach }
+import ./listening { peak, strength_of }
+
+fn note(start: Int, pitch: Int, reach: Reach = :comfortable) -> Sung {
+  Sung { start, length: 2, syllable: "la", pitch, reach }
+}
+
+fn stands_out(pitch: Int, sound: [F64], from: F64, to: F64) -> Bool {
+  strength = strength_of(pitch, sound, from, to)
+  [-12, -2, -1, 1, 2].all(offset => strength > 2.0 * strength_of(pitch + offset, sound, from, to))
+}
+
+test "the pitch 69 is the A of 440 hertz" { expect hertz(69.0) == 440.0 and hertz(57.0) == 220.0 }
+
+test "each singer is in tune at both ends of their range, and in time" {
+  singer = each(Singer.all)
+  sound = sing(singer, [note(0, singer.lowest), note(2, singer.highest)], 0.25)
+  expect sound.size == sample_rate
+  expect stands_out(singer.lowest, sound, 0.05, 0.45)
+  expect stands_out(singer.highest, sound, 0.55, 0.95)
+}
+
+test "a note has died away before the next begins" {
+  sound = sing(:dot, [note(0, 60, each(Reach.all)), note(2, 64)], 0.25)
+  boundary = samples_in(0.5)
+  expect peak(sound[..boundary]) > 0.3 and peak(sound[boundary - 4..boundary + 4]) < 0.01
+}
+
+test "a note that's out of reach doesn't ring true" {
+  clear = strength_of(55, sing(:hugo, [note(0, 55)], 0.25), 0.05, 0.45)
+  strained = sing(:hugo, [note(0, 55, each(Reach.too_high, Reach.too_low))], 0.25)
+  expect strength_of(55, strained, 0.05, 0.45) < clear / 2.0
+}
