@@ -9,6 +9,7 @@
   --faint: #66729c;
   --hairline: #2a3358;
   --spotlight: #ffd27a1c;
+  --snow: #d5def5;
   --paper: #f8f1df;
   --ink: #2b2418;
   --red-ink: #b3202f;

@@ -1,9 +1,14 @@
 import widgets/tabs
+import widgets/toasts
 import widgets/tooltips
 import ./planner
 import ./rules/carols { Carol }
+import ./sound/speaker { BrowserSpeaker, Speaker }
+import ./views/caption { Caption }
 import ./views/door_report { DoorReport }
 import ./views/overview { Overview }
+
+with Speaker = BrowserSpeaker {}
 
 view Page() {
   <main class="dark">
@@ -23,9 +28,11 @@ view Page() {
       </tabs.Tabs>
     </header>
     <tabs.Panel id="carols">
+      <Caption/>
       <Overview/>
       <DoorReport/>
     </tabs.Panel>
+    <toasts.ToastList/>
     <tooltips.Tooltips/>
   </main>
 }

@@ -1,4 +1,4 @@
-import test_tabs { css, open_tab }
+import test_tabs { css, open_tab, wait }
 import ./page_helpers {
   add_understudy, choose_lead, lineup, look_at_door, route, row, shift, total,
 }
@@ -109,4 +109,13 @@ test "each carol has its own undo and redo" {
   expect route(tab) == "BADCFGEH" and tab.is_disabled("Undo")
   tab.click("Redo")
   expect route(tab) == "BADCFHGE" and tab.is_disabled("Redo")
+}
+
+test "the browser's own sound can be started, stopped and started again" {
+  tab = open_tab("/")
+  tab.click("Sing the evening")
+  tab.click("Stop singing")
+  tab.click("Hear this door")
+  wait(2s)
+  expect tab.texts(css(".caption .now")) == ["Dash"] and tab.count(css(".toast")) == 0
 }

@@ -22,3 +22,6 @@ ul { margin: 0; padding: 0; list-style: none; }
 .remarks li { margin: 0; padding-left: .7rem; border-left: 3px solid #d9ccae; }
 .remarks .complaint { border-color: var(--red-ink); color: var(--red-ink); }
 .remarks .praise { border-color: #2f7048; color: #2f7048; }
+
+.hear { min-width: 9.5rem; margin-top: 1.1rem; color: var(--paper); background: #1c2550; }
+.hear:hover { background: #303c78; }

@@ -1,4 +1,6 @@
 // What happens at the door that's being looked at.
+import icons { Icon }
+import ../performance
 import ../planner
 import ../rules/remarks
 import ../rules/verdict { Merit }
@@ -35,6 +37,18 @@ pub view DoorReport() {
         if @complaints.is_empty() { <li class="praise">"Not a note is out of place."</li> }
         <li>"{@visit.host.title} says goodnight and goes in."</li>
       </ul>
+      <button
+        class="hear"
+        on.click={
+          if performance.program is none { performance.sing_door() } else { performance.stop() }
+        }
+      >
+        if performance.program is none {
+          <Icon name={icons.play}/>"Hear this door"
+        } else {
+          <Icon name={icons.square}/>"Stop"
+        }
+      </button>
     </div>
   </section>
 }

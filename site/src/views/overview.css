@@ -16,6 +16,7 @@
 .voice small { color: var(--fault); font-size: .68rem; font-weight: 600; }
 .voice svg { display: block; width: 100%; height: 1.35rem; fill: currentColor; }
 .voice .strained { fill: var(--fault); }
+.voice .now { fill: white; stroke: white; stroke-width: 2px; vector-effect: non-scaling-stroke; }
 .voice.faulty { box-shadow: inset 0 0 0 1.5px var(--fault); }
 
 .vacant { display: grid; place-items: center; border: 1px dashed var(--hairline); font-size: .75rem; text-align: center; }

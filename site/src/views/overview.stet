@@ -1,4 +1,5 @@
 // The score of the whole evening, with a row for each part and a column for each door.
+import ../performance
 import ../planner
 import ../rules/choir { Part, Singer }
 import ../rules/verdict { Merit, most_pies }
@@ -39,10 +40,15 @@ view PartCell(visit: Visit, part: Part) {
     class="slot"
     role="presentation"
     class.current={visit.door == planner.door}
-    on.click={planner.look_at(visit.door)}
+    on.click={performance.go_to(visit.door)}
   >
     if visit.cast.singer_of(part) is some(singer) {
-      <Voice singer={singer} notes={visit.notes_of(singer)} length={visit.line().length}/>
+      <Voice
+        singer={singer}
+        notes={visit.notes_of(singer)}
+        length={visit.line().length}
+        step={if visit.door == planner.door { performance.step } else { none }}
+      />
     } else if part == :melody {
       <p class="vacant faulty">"no tune"</p>
     } else if planner.verdicts[visit.door].neglected.has(part) {
@@ -55,7 +61,7 @@ view PartCell(visit: Visit, part: Part) {
 
 // A singer's name over the shape of what they sing. Someone who's stuck at their limit sings a flat
 // line.
-view Voice(singer: Singer, notes: List<Sung>, length: Int) {
+view Voice(singer: Singer, notes: List<Sung>, length: Int, step: Int?) {
   live middle = (
     (notes.map(note => note.pitch).min() else 0) + (notes.map(note => note.pitch).max() else 0)
   ) / 2
@@ -68,8 +74,9 @@ view Voice(singer: Singer, notes: List<Sung>, length: Int) {
       if @is_high { <small>" too high"</small> } else if @is_low { <small>" too low"</small> }
     </p>
     <svg viewBox="0 -9 {length} 18" preserveAspectRatio="none" aria-hidden="true">
-      for note in notes key note.start {
+      for at, note in notes key at {
         <rect
+          class.now={step == some(at)}
           class.strained={note.reach != :comfortable}
           x={note.start}
           y={F64(@middle - note.pitch) - 1.0}
@@ -90,7 +97,7 @@ view Outcome(visit: Visit) {
     class.current={visit.door == planner.door}
     aria-pressed={visit.door == planner.door}
     aria-label="Door {visit.door + 1}, {visit.host.title}’s house: {@found.pies()} of 3 pies"
-    on.click={planner.look_at(visit.door)}
+    on.click={performance.go_to(visit.door)}
   >
     <span class="chords">
       for step in visit.line().steps key step.start {

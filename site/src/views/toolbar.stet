@@ -1,8 +1,21 @@
 import icons { Icon }
+import ../performance
 import ../planner
 
 pub view Toolbar() {
   <div class="toolbar">
+    <button
+      class="primary sing"
+      on.click={
+        if performance.program is none { performance.sing_evening() } else { performance.stop() }
+      }
+    >
+      if performance.program is none {
+        <Icon name={icons.play}/>"Sing the evening"
+      } else {
+        <Icon name={icons.square}/>"Stop singing"
+      }
+    </button>
     <button
       class="ghost icon"
       aria-label="Undo"

@@ -1,0 +1,84 @@
+import test_tabs { BrowserTab, css, open_tab, wait }
+import ./page_helpers { look_at_door }
+import ./sound/soundtrack { Stereo }
+
+with test_tabs, Speaker = FakeSpeaker {}
+
+data FakeSpeaker { has_sound: Bool = true }
+
+FakeSpeaker is Speaker {
+  fn play(self, _sound: Stereo) -> Bool { @has_sound }
+  fn hush(self) {}
+}
+
+fn caption(tab: BrowserTab) -> Text { tab.texts(css(".caption")).join("") }
+
+// In Jingle Bells, an eighth note lasts 0.197 seconds, and a visit 9.72.
+test "the words and the score follow the singing" {
+  tab = open_tab("/")
+  tab.click("Sing the evening")
+  expect caption(tab) == "Bea’s house asks for G major."
+  wait(2.9s)
+  expect caption(tab) == "Dashing through the snow in a one horse open sleigh,"
+  expect tab.texts(css(".caption .now")) == ["through"]
+  expect tab.count(css(".slot:first-child rect.now:nth-child(3)")) == 5
+  wait(5.6s)
+  expect caption(tab) == "Goodnight, Bea."
+  wait(1.5s)
+  expect caption(tab) == "Ada’s house asks for A♭ major." and Speaker.play.calls.size == 2
+}
+
+test "the whole evening visits each house once, and ends with the count of pies" {
+  set_time_limit(120s)
+  tab = open_tab("/")
+  look_at_door(tab, 4)
+  tab.click("Sing the evening")
+  wait(1s)
+  for host in ["Bea", "Ada", "Dot", "Cleo", "Finn", "Gus", "Eli", "Hugo"] {
+    expect caption(tab).starts_with("{host}’s house asks")
+    wait(9.72s)
+  }
+
+  expect caption(tab) == "Everyone is home, with 11 of the 24 mince pies."
+  expect tab.is_visible("Sing the evening") and Speaker.play.calls.size == 8
+}
+
+test "one door can be heard alone, and the words that the tune loses are struck out" {
+  tab = open_tab("/")
+  look_at_door(tab, 6)
+  tab.click("Hear this door")
+  wait(3s)
+  expect tab.count(css(".caption .lost")) == 15
+  wait(7s)
+  expect tab.is_visible("Hear this door") and tab.is_visible("At Gus’s house, in A major")
+  expect Speaker.play.calls.size == 1
+}
+
+test "choosing a door during the evening skips to it" {
+  tab = open_tab("/")
+  tab.click("Sing the evening")
+  wait(3s)
+  look_at_door(tab, 7)
+  expect caption(tab) == "Eli’s house asks for D major."
+  wait(10s)
+  expect caption(tab) == "Hugo’s house asks for E♭ major." and Speaker.play.calls.size == 3
+}
+
+test "the singing stops when it's told to, or when the plan or the carol changes" {
+  tab = open_tab("/")
+  tab.click("Sing the evening")
+  wait(3s)
+  tab.click(each("Stop singing", "Stop", "Remove Cleo from the melody", "Deck the Halls tricky"))
+  expect Speaker.hush.calls.size == 1 and tab.is_visible("Sing the evening")
+  wait(20s)
+  expect Speaker.play.calls.size == 1 and caption(tab).starts_with("Drag the houses")
+}
+
+test "a browser with no sound says so, and still shows the evening"
+    with Speaker = FakeSpeaker { has_sound: false } {
+  tab = open_tab("/")
+  tab.click("Sing the evening")
+  wait(2s)
+  expect tab.is_visible("This browser can’t make sound, so the carolers will mime.")
+  expect tab.texts(css(".caption .now")) == ["Dash"]
+}
