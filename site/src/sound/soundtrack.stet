@@ -40,10 +40,9 @@ pub fn render(visit: Visit) -> Stereo {
 fn Stereo.add_street_sounds(edit self, visit: Visit) {
   // There are fewer feet at each door.
   footstep = effects.footstep()
-  for walker in 0..visit.present.size {
-    for pace in 0..3 {
-      @add(footstep, 0.33 * F64(pace) + 0.041 * F64(walker), Placing { volume: 0.08 })
-    }
+  volume = 0.08 * F64(visit.present.size).sqrt()
+  for pace, side in [-0.5, 0.2, -0.2, 0.5] {
+    @add(footstep, 0.28 * F64(pace), Placing { volume, side })
   }
 
   keynote = middle_c + visit.key().semitones
