@@ -7,6 +7,7 @@ import ./sound/speaker { BrowserSpeaker, Speaker }
 import ./views/caption { Caption }
 import ./views/door_report { DoorReport }
 import ./views/overview { Overview }
+import ./views/street { Street }
 
 with Speaker = BrowserSpeaker {}
 
@@ -28,6 +29,7 @@ view Page() {
       </tabs.Tabs>
     </header>
     <tabs.Panel id="carols">
+      <Street/>
       <Caption/>
       <Overview/>
       <DoorReport/>

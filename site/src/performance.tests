@@ -82,3 +82,15 @@ test "a browser with no sound says so, and still shows the evening"
   expect tab.is_visible("This browser can’t make sound, so the carolers will mime.")
   expect tab.texts(css(".caption .now")) == ["Dash"]
 }
+
+test "those with parts open their mouths, and then the host alone goes in" {
+  tab = open_tab("/")
+  look_at_door(tab, 3)
+  tab.click("Hear this door")
+  wait(3s)
+  expect tab.texts(css(".caroler:has(.mouth) text")) == ["Cleo", "Dot", "Finn", "Gus", "Hugo"]
+  expect tab.texts(css(".straining text")) == ["Hugo"]
+  wait(6.5s)
+  expect tab.name_of(css(".street svg")) == "Outside Dot’s house: Cleo, Eli, Finn, Gus and Hugo."
+  expect tab.count(css(".mouth")) == 0 and tab.count(css(".home")) == 3
+}

@@ -23,6 +23,12 @@ pub fn Route.move(edit self, host: Singer, door: Door) {
   @hosts = hosts
 }
 
+pub fn Route.door_of(self, host: Singer) -> Door {
+  claim @hosts[result] == host
+
+  @hosts.find(host) else panic("A route calls at every house.")
+}
+
 // A singer still sings at their own door, and then goes in.
 pub fn Route.is_out(self, singer: Singer, door: Door) -> Bool { not @hosts[..door].has(singer) }
 

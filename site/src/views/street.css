@@ -1,0 +1,34 @@
+.street { position: relative; overflow: hidden; border-radius: 1rem 1rem 0 0; background: linear-gradient(#111a45, #2b3577 55%, #6a5a9a 78%); }
+svg { display: block; width: 100%; margin-bottom: -1px; }
+
+.plot { cursor: pointer; transition: translate .45s ease; }
+
+.walker { pointer-events: none; transition: translate 1.1s ease-in-out, scale .9s ease-in, opacity .2s; }
+.walker.indoors { scale: .6; opacity: 0; transition: translate .9s ease-in-out, scale .9s, opacity .25s .75s; }
+.walker.walking > :global(g) { animation: trudge .28s ease-in-out infinite alternate; }
+.walker.walking:nth-of-type(odd) > :global(g) { animation-direction: alternate-reverse; }
+
+@keyframes trudge { from { rotate: -4deg; } to { rotate: 4deg; } }
+
+/* The snow is a tile of flakes, which slides down by its own height and starts again. */
+.snowfall {
+  --tile: 170px;
+  position: absolute;
+  inset: calc(-1 * var(--tile)) 0 0;
+  pointer-events: none;
+  background:
+    radial-gradient(circle at 12% 20%, #fffd 1.4px, transparent 2.2px),
+    radial-gradient(circle at 43% 64%, #fffb 1.2px, transparent 2px),
+    radial-gradient(circle at 68% 9%, #fffd 1.6px, transparent 2.4px),
+    radial-gradient(circle at 87% 81%, #fffa 1px, transparent 1.8px);
+  background-size: calc(1.37 * var(--tile)) var(--tile);
+  animation: fall 7s linear infinite;
+}
+.snowfall.far { --tile: 110px; opacity: .4; animation-duration: 9s; }
+
+@keyframes fall { to { translate: 0 var(--tile); } }
+
+@media (prefers-reduced-motion: reduce) {
+  .snowfall, .walker.walking > :global(g) { animation: none; }
+  .plot, .walker, .walker.indoors { transition: none; }
+}
