@@ -132,3 +132,17 @@ test "the street shows who's still out, who has no part and who's home" {
   expect tab.texts(css(".home text")) == ["A♭", "G", "F", "E"]
   expect tab.count(css(".indoors")) == 4
 }
+
+test "a house in the picture can be dragged along the street, unless Escape calls that off" {
+  is_called_off = each(false, true)
+  tab = open_tab("/")
+  tab.point_at(css(".street svg"), 550.0, 130.0)
+  tab.pointer_down()
+  tab.point_at(css(".street svg"), 700.0, 130.0)
+  tab.point_at(css(".street svg"), 890.0, 130.0)
+  expect route(tab) == "BADCFGEH" and tab.count(css(".held")) == 1
+  if is_called_off { tab.press("escape") }
+  tab.pointer_up()
+  expect route(tab) == if is_called_off { "BADCFGEH" } else { "BDCFAGEH" }
+  expect tab.count(css(".held")) == 0 and tab.is_visible("At Bea’s house, in G major")
+}

@@ -1,7 +1,8 @@
 .street { position: relative; overflow: hidden; border-radius: 1rem 1rem 0 0; background: linear-gradient(#111a45, #2b3577 55%, #6a5a9a 78%); }
 svg { display: block; width: 100%; margin-bottom: -1px; }
 
-.plot { cursor: pointer; transition: translate .45s ease; }
+.plot { cursor: grab; user-select: none; transition: translate .45s ease, scale .15s; }
+.plot.held { cursor: grabbing; scale: 1.08; filter: drop-shadow(0 0 8px var(--candle)); transition: scale .15s; }
 
 .walker { pointer-events: none; transition: translate 1.1s ease-in-out, scale .9s ease-in, opacity .2s; }
 .walker.indoors { scale: .6; opacity: 0; transition: translate .9s ease-in-out, scale .9s, opacity .25s .75s; }

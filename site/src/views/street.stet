@@ -1,14 +1,21 @@
 // The street, with the houses in the order of the route and the carolers at the current door.
+import extra/sortable/dragging
+import browser
+import page
 import ../performance
 import ../planner
-import ../rules/choir { Singer }
+import ../rules/choir { Door, Singer, door_count }
 import ../rules/remarks
+import ../rules/route { Route }
 import ./caroler { Caroler }
 import ./scenery { House, Scenery }
 
 // The houses fill the last two thirds of the picture, above the score's eight columns.
 fn door_x(door: Int) -> Int { 450 + 100 * door }
 
+fn nearest_door(x: F64) -> Door { ((x - 400.0) / 100.0).to_int_clamped(0, door_count - 1) }
+
+const width = 1200.0
 const shoulder_room = 36
 const doorstep_y = 172
 const road_y = 226
@@ -28,9 +35,50 @@ live description = if @party.is_empty() {
   "Outside {@visit.host.title}’s house: {remarks.names(@party)}."
 }
 
+// A house that's being dragged, and where it is in the picture.
+data Held { host: Singer, x: F64 }
+
+var held: Held? = none
+
+live drag = dragging.drag<Singer>(on.lift: lift(value), on.follow: hold(@held?.host else return), on.drop: put_down(), on.cancel: @held = none)
+
+// The route as it would be if the house were put down now.
+live shown_route = route_with(@held)
+
+fn route_with(moving: Held?) -> Route {
+  var route = copy planner.plan.route
+  if moving is some(house) { route.move(house.host, nearest_door(house.x)) }
+  route
+}
+
+fn lift(host: Singer) {
+  // Otherwise letting go of the house would count as a click on it.
+  @drag.capture_in(document.element("div#street"))
+  hold(host)
+}
+
+fn hold(host: Singer) {
+  picture = page.rect(".street svg") else return
+  x = (@drag.pointer.x - picture.x) * width / picture.width
+  @held = Held { host, x: x.clamp(F64(door_x(0)), F64(door_x(door_count - 1))) }
+}
+
+fn put_down() {
+  house = @held.take() else return
+  planner.change(:move_house(house.host, nearest_door(house.x)))
+}
+
+task cancel_on_escape {
+  run while @held is not none
+
+  await Window.wait_for_key("Escape")
+  @drag.stop()
+  @held = none
+}
+
 pub view Street() {
-  <div class="street" style.--door={planner.door}>
-    <svg viewBox="0 0 1200 246" role="img" aria-label={@description}>
+  <div id="street" class="street" style.--door={planner.door} on.touchmove={if @drag.is_lifted { event.prevent_default() }}>
+    <svg viewBox="0 0 {width} 246" role="img" aria-label={@description}>
       <Scenery/>
       // Both loops keep one order, so that whatever moves can slide to its new place.
       for singer in Singer.all { <HouseOnRoute host={singer}/> }
@@ -42,21 +90,22 @@ pub view Street() {
 }
 
 view HouseOnRoute(host: Singer) {
-  live door = planner.plan.route.door_of(host)
+  live door = @shown_route.door_of(host)
+  live held_x: F64? = if @held is some(house) and house.host == host { some(house.x) } else { none }
 
   <g
     class="plot"
+    class.held={@held_x is not none}
     role="presentation"
-    style.translate="{door_x(@door)}px {doorstep_y}px"
+    style.translate="{@held_x else F64(door_x(@door))}px {doorstep_y}px"
+    on.pointerdown={@drag.begin(host, event.handle)}
     on.click={performance.go_to(@door)}
   >
     <House
       host={host}
       wanted={planner.carol.key_for(host)}
       is_open={@door == planner.door and @is_door_open}
-      is_home={
-        @door < planner.door or (@door == planner.door and performance.phase is some(:parted))
-      }
+      is_home={@door < planner.door or (@door == planner.door and performance.phase is some(:parted))}
     />
   </g>
 }
