@@ -146,3 +146,17 @@ test "a house in the picture can be dragged along the street, unless Escape call
   expect route(tab) == if is_called_off { "BADCFGEH" } else { "BDCFAGEH" }
   expect tab.count(css(".held")) == 0 and tab.is_visible("At Bea’s house, in G major")
 }
+
+test "the sheet music marks who sang, what they couldn't reach, and the hollow chords" {
+  tab = open_tab("/")
+  look_at_door(tab, 6)
+  expect tab.texts(css(".staff .singer")) == ["nobody", "Gus", "Eli", "nobody", "Hugo"]
+  expect tab.count(css(".unsung")) == 2 and tab.count(css(".syllable.lost")) == 15
+  expect tab.count(css("[data-staff=descant] .strained")) == 15
+    and tab.count(css(".staff .strained")) == 15
+  expect tab.texts(css(".step.hollow .syllable")) == ["to", "ride", "in", "a", "one"]
+
+  // A major has three sharps, and the melody begins on the D of the fourth line.
+  expect tab.count(css("[data-staff=melody] > .accidental")) == 3
+  expect tab.count(css("[data-staff=melody] .note ellipse[transform^='translate(0 -21']")) == 5
+}

@@ -11,7 +11,7 @@
 }
 
 .eyebrow { margin: 0; font-size: .75rem; font-weight: 700; letter-spacing: .12em; text-transform: uppercase; color: #7a6a4d; }
-h2 { margin: .15rem 0 .8rem; font-size: 1.4rem; }
+h2 { margin: .15rem 0 .8rem; font: 700 1.5rem/1.2 var(--font-heading); }
 ul { margin: 0; padding: 0; list-style: none; }
 
 .merits { display: flex; flex-wrap: wrap; gap: .3rem 1rem; font-size: .9rem; font-weight: 600; }

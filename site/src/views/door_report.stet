@@ -5,6 +5,7 @@ import ../planner
 import ../rules/remarks
 import ../rules/verdict { Merit }
 import ./pie { Pie }
+import ./sheet { Sheet }
 
 pub view DoorReport() {
   live visit = planner.visits[planner.door]
@@ -50,5 +51,6 @@ pub view DoorReport() {
         }
       </button>
     </div>
+    <Sheet visit={@visit} step={performance.step}/>
   </section>
 }

@@ -1,7 +1,7 @@
 // The street, with the houses in the order of the route and the carolers at the current door.
-import extra/sortable/dragging
 import browser
 import page
+import extra/sortable/dragging
 import ../performance
 import ../planner
 import ../rules/choir { Door, Singer, door_count }
@@ -40,7 +40,12 @@ data Held { host: Singer, x: F64 }
 
 var held: Held? = none
 
-live drag = dragging.drag<Singer>(on.lift: lift(value), on.follow: hold(@held?.host else return), on.drop: put_down(), on.cancel: @held = none)
+live drag = dragging.drag<Singer>(
+  on.lift: lift(value),
+  on.follow: hold(@held?.host else return),
+  on.drop: put_down(),
+  on.cancel: @held = none,
+)
 
 // The route as it would be if the house were put down now.
 live shown_route = route_with(@held)
@@ -77,7 +82,12 @@ task cancel_on_escape {
 }
 
 pub view Street() {
-  <div id="street" class="street" style.--door={planner.door} on.touchmove={if @drag.is_lifted { event.prevent_default() }}>
+  <div
+    id="street"
+    class="street"
+    style.--door={planner.door}
+    on.touchmove={if @drag.is_lifted { event.prevent_default() }}
+  >
     <svg viewBox="0 0 {width} 246" role="img" aria-label={@description}>
       <Scenery/>
       // Both loops keep one order, so that whatever moves can slide to its new place.
@@ -105,7 +115,9 @@ view HouseOnRoute(host: Singer) {
       host={host}
       wanted={planner.carol.key_for(host)}
       is_open={@door == planner.door and @is_door_open}
-      is_home={@door < planner.door or (@door == planner.door and performance.phase is some(:parted))}
+      is_home={
+        @door < planner.door or (@door == planner.door and performance.phase is some(:parted))
+      }
     />
   </g>
 }

@@ -1,0 +1,107 @@
+// One door's music on five staves, marked wherever it went wrong.
+import ../rules/choir { Part }
+import ../rules/verdict
+import ../rules/visit { Visit }
+import ./engraving { Column }
+import ./glyphs { AccidentalSign, ClefSign, NoteSign, y_of }
+
+const staff_left = 70.0
+const staff_right = 858.0
+const words_y = 166
+const chords_y = 420
+
+// A note stands this far into its column, which leaves room for a bar line and an accidental.
+const indent = 17.0
+
+// Where a part's bottom line is. On paper the parts go from the highest to the lowest.
+table staff_y(part: Part) -> Int {
+  :descant => 62
+  :melody  => 134
+  :alto    => 222
+  :tenor   => 304
+  :bass    => 384
+}
+
+// `step` is the one that's being sung.
+pub view Sheet(visit: Visit, step: Int?) {
+  live columns = engraving.columns(visit.line(), staff_left + 72.0, staff_right)
+
+  <figure>
+    <div class="scroller" tabindex="0" role="group" aria-label="Sheet music">
+      <svg class="sheet" viewBox="0 0 860 440" role="img" aria-label="The five parts at this door">
+        for at, column in @columns key at {
+          <Backdrop visit={visit} at={at} column={column} is_sung={step == some(at)}/>
+        }
+        for part in Part.all { <Staff visit={visit} part={part} columns={@columns}/> }
+        <text class="label" y={chords_y + 4}>"Chords"</text>
+      </svg>
+    </div>
+    <figcaption>
+      <span class="key-strained">"Red notes are out of the singer’s range."</span>
+      <span>"Pale ones go unsung."</span>
+      <span>"A chord is hollow if its third is missing, or is all there is."</span>
+    </figcaption>
+  </figure>
+}
+
+// What a step has apart from its notes: its syllable, and whether its chord is full.
+view Backdrop(visit: Visit, at: Int, column: Column, is_sung: Bool) {
+  live step = visit.line().steps[at]
+  live is_hollow = verdict.is_hollow(visit, @step)
+
+  <g
+    class="step"
+    class.hollow={@is_hollow}
+    class.now={is_sung}
+    transform="translate({column.x + indent} 0)"
+  >
+    <rect x="-14" y="4" width="28" height="432" rx="8"/>
+    <text class="syllable" class.lost={not verdict.is_heard(visit, :melody, @step)} y={words_y}>
+      {@step.syllable}
+    </text>
+    if verdict.expected_chord(visit, @step) is not none { <circle cy={chords_y} r="5"/> }
+  </g>
+}
+
+view Staff(visit: Visit, part: Part, columns: List<Column>) {
+  live clef = engraving.clef_for(part)
+  live key = visit.key()
+  live singer = visit.cast.singer_of(part)
+
+  <g
+    class="staff"
+    class.unsung={@singer is none}
+    data-staff={part.name}
+    transform="translate(0 {staff_y(part)})"
+  >
+    <text class="label" y="-17">{part.title}</text>
+    <text class="singer" y="-2">{@singer?.title else "nobody"}</text>
+    for line in 0..5 {
+      <path class="rule" d="M{staff_left} {y_of(2 * line)}H{staff_right}"/>
+    }
+    <path class="rule" d="M{staff_left} 0V{y_of(8)}M{staff_right} 0V{y_of(8)}"/>
+    <ClefSign clef={@clef} x={staff_left + 14.0}/>
+    for at, position in engraving.signature(@key, @clef) key at {
+      <AccidentalSign
+        sign={if @key.sharps > 0 { :sharp } else { :flat }}
+        x={staff_left + 35.0 + 8.0 * F64(at)}
+        position={position}
+      />
+    }
+    for at, step in visit.line().steps key at {
+      note = step.note_for(part)
+      position = engraving.position(note, @key, @clef)
+      if columns[at].begins_bar { <path class="rule" d="M{columns[at].x} 0V{y_of(8)}"/> }
+      <g
+        class="note"
+        class.strained={@singer is not none and not verdict.is_heard(visit, part, step)}
+        transform="translate({columns[at].x + indent} 0)"
+      >
+        if note.is_raised {
+          <AccidentalSign sign={engraving.raising_sign(@key)} x={-11.0} position={position}/>
+        }
+        <NoteSign position={position} length={step.length}/>
+      </g>
+    }
+  </g>
+}
