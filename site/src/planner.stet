@@ -1,29 +1,43 @@
 // The plan that's being made, and the evening that follows from it.
+import storage
 import extra/undo
 import ./rules/plan { Change, Plan }
 import ./rules/carols { Carol }
 import ./rules/choir { Door }
+import ./rules/plan_code
 import ./rules/presets
 import ./rules/verdict
 import ./rules/visit
 
-pub var carol = Carol.jingle
+// Each tab remembers its own carol.
+live carol_name = storage.slot("carol", "", area: :session)
+pub live carol = Carol.from_name(@carol_name.value) else Carol.jingle
 
 // The door that's being looked at.
 pub var door: Door = 0
 
-var plans = Carol.all.map(presets.first_plan)
-var histories = Carol.all.map(_ => undo.History<Plan>.new())
+// Each carol's plan is saved as its code, under the carol's name. When another tab changes one, the
+// histories are dropped, so that Undo can't erase that tab's work.
+live codes =
+  storage.slot("plans", Map<Text, Text>(), on.outside_change: @histories = no_histories())
 
-pub live plan = @plans[Int(@carol)]
+var histories = no_histories()
+
+pub live plan = plan_for(@carol)
 pub live can_undo = @histories[Int(@carol)].can_undo()
 pub live can_redo = @histories[Int(@carol)].can_redo()
 pub live visits = visit.evening(@carol, @plan)
 pub live verdicts = @visits.map(verdict.judge)
 pub live pies = @verdicts.sum(found => found.pies())
 
+fn no_histories() -> List<undo.History<Plan>> { Carol.all.map(_ => undo.History<Plan>.new()) }
+
+pub fn plan_for(wanted: Carol) -> Plan {
+  plan_code.parse(@codes.value.get(wanted.name) else "") else presets.first_plan(wanted)
+}
+
 pub fn choose_carol(chosen: Carol) {
-  @carol = chosen
+  @carol_name.set(chosen.name)
   @door = 0
 }
 
@@ -52,4 +66,7 @@ pub fn redo_change() {
   if @histories[Int(@carol)].redo(edit later) { keep(later) }
 }
 
-fn keep(next: Plan) { @plans[Int(@carol)] = next }
+fn keep(next: Plan) {
+  name = Text(@carol.name)
+  @codes.change(it => it[name] = plan_code.write(next))
+}

@@ -1,4 +1,7 @@
 import icons { Icon }
+import widgets/menus
+import ../sharing
+import ../rules/presets
 import ../performance
 import ../planner
 
@@ -34,5 +37,15 @@ pub view Toolbar() {
     >
       <Icon name={icons.redo_2}/>
     </button>
+    <menus.Menu class="ghost icon" aria-label="More">
+      view label() { <Icon name={icons.ellipsis}/> }
+      <menus.MenuItem on.click={sharing.copy_link()}>"Copy a link to this plan"</menus.MenuItem>
+      <menus.MenuItem on.click={planner.adopt(presets.first_plan(planner.carol))}>
+        "Start over"
+      </menus.MenuItem>
+      <menus.MenuItem on.click={planner.adopt(presets.flawless_plan(planner.carol))}>
+        "Give up, and show a flawless plan"
+      </menus.MenuItem>
+    </menus.Menu>
   </div>
 }

@@ -1,0 +1,47 @@
+// Links that carry a plan.
+import browser
+import router
+import widgets/dialog
+import widgets/toasts
+import ./planner
+import ./rules/carols { Carol }
+import ./rules/plan_code
+import ./rules/presets
+
+pub action copy_link() {
+  skip if running
+
+  page_address = "{window.location.origin}{window.location.pathname}"
+  link = "{page_address}?carol={planner.carol.name}&plan={plan_code.write(planner.plan)}"
+  if await Clipboard.write(link) {
+    toasts.show("The link is copied.", kind: :success)
+  } else {
+    toasts.show("This browser wouldn’t copy the link. It’s {link}", duration: 0s)
+  }
+}
+
+task open_link {
+  code = router.query("plan") else return
+  name = router.query("carol") else ""
+
+  // Otherwise a reload would bring the link's plan back over any changes.
+  router.replace("?")
+  (some(carol), some(shared)) = (Carol.from_name(name), plan_code.parse(code))
+    else return toasts.show("That link doesn’t hold a whole plan.", kind: :warning)
+
+  own = planner.plan_for(carol)
+  if own != shared and own != presets.first_plan(carol) {
+    detail = "It will replace your own plan for {carol.title}."
+    if not await dialog.confirm(
+      "Open the plan in this link?",
+      detail: detail,
+      accept: "Open it",
+      decline: "Keep mine",
+    ) {
+      return
+    }
+  }
+
+  planner.choose_carol(carol)
+  planner.adopt(shared)
+}

@@ -1,0 +1,81 @@
+import test_tabs { open_blank_tab, open_tab }
+import ./page_helpers { lineup, route, total }
+
+with test_tabs
+
+const link = "/?carol=deck&plan=BFHGADEC-C-HG-DE-FE-A"
+
+test "the carol and its plan outlast a reload" {
+  tab = open_tab("/")
+  tab.click("Deck the Halls tricky")
+  tab.click("Remove Dot from the melody")
+  tab.reload()
+  expect route(tab) == "CAEBDFGH" and lineup(tab, "melody") == ["Bea"]
+}
+
+test "another tab's change shows, and can't be undone from this one" {
+  (tab, other) = (open_tab("/"), open_tab("/"))
+  tab.click("Remove Cleo from the melody")
+  other.click("Remove Finn from the melody")
+  expect lineup(tab, "melody") == ["Bea"] and tab.is_disabled("Undo")
+}
+
+test "a saved plan that's damaged gives way to the first plan" {
+  tab = open_blank_tab()
+  tab.store(:local, "plans", each(`{"jingle":"AAAAAAAA-B-C-D-E-F"}`, "nonsense"))
+  tab.visit("/")
+  expect route(tab) == "BADCFGEH"
+}
+
+test "a plan can still be changed when storage is full" {
+  tab = open_tab("/")
+  tab.set_storage_full(true)
+  tab.click("Deck the Halls tricky")
+  tab.click("Remove Dot from the melody")
+  expect route(tab) == "CAEBDFGH" and lineup(tab, "melody") == ["Bea"]
+}
+
+test "giving up shows a flawless plan, and starting over brings back the first" {
+  tab = open_tab("/")
+  tab.click("More")
+  tab.click("Give up, and show a flawless plan")
+  expect total(tab) == "24 of 24 mince pies"
+  tab.click("More")
+  tab.click("Start over")
+  expect total(tab) == "11 of 24 mince pies"
+  tab.click("Undo")
+  expect total(tab) == "24 of 24 mince pies"
+}
+
+test "a copied link has the carol and the plan" {
+  tab = open_tab("/")
+  tab.click("Remove Cleo from the melody")
+  tab.click("More")
+  tab.click("Copy a link to this plan")
+  expect (tab.copied() else "").ends_with("/?carol=jingle&plan=BADCFGEH-BF-G-DE-F-AH")
+  expect tab.is_visible("The link is copied.")
+}
+
+test "a link opens its plan once, and not again at a reload" {
+  tab = open_tab(link)
+  expect route(tab) == "BFHGADEC" and total(tab) == "24 of 24 mince pies"
+  tab.click("Remove Gus from the bass")
+  tab.reload()
+  expect lineup(tab, "bass") == ["Hugo"] and not tab.is_visible("Open the plan in this link?")
+}
+
+test "a link asks before it replaces somebody's own plan" {
+  tab = open_tab("/")
+  tab.click("Deck the Halls tricky")
+  tab.click("Remove Dot from the melody")
+  tab.visit(link)
+  expect tab.is_visible("Open the plan in this link?")
+  (answer, expected) = each(("Open it", "BFHGADEC"), ("Keep mine", "CAEBDFGH"))
+  tab.click(answer)
+  expect route(tab) == expected
+}
+
+test "a broken link says so, and changes nothing" {
+  tab = open_tab(each("/?carol=deck&plan=BFHGADEC-C", "/?plan=BFHGADEC-C-HG-DE-FE-A"))
+  expect tab.is_visible("That link doesn’t hold a whole plan.") and route(tab) == "BADCFGEH"
+}
