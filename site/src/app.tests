@@ -160,3 +160,13 @@ test "the sheet music marks who sang, what they couldn't reach, and the hollow c
   expect tab.count(css("[data-staff=melody] > .accidental")) == 3
   expect tab.count(css("[data-staff=melody] .note ellipse[transform^='translate(0 -21']")) == 5
 }
+
+test "a hint says what to change, and makes the change when it's asked to" {
+  tab = open_tab("/?carol=jingle&plan=FBGDHAEC-C-G-DE-E-A")
+  expect total(tab) == "22 of 24 mince pies"
+  tab.click("Hint")
+  expect tab.is_visible("Make Hugo the first understudy for the bass. That wins 2 more pies.")
+  tab.click("Do it")
+  expect lineup(tab, "bass") == ["Gus", "Hugo"] and tab.is_visible("A flawless evening!")
+  expect tab.is_visible("There’s nothing left to mend. Sing it!")
+}

@@ -22,9 +22,6 @@
 .vacant { display: grid; place-items: center; border: 1px dashed var(--hairline); font-size: .75rem; text-align: center; }
 .vacant.faulty { border-color: var(--fault); color: var(--fault); }
 
-.total { --pie-size: 2.4rem; display: flex; align-items: center; gap: .7rem; margin: 0; padding: .4rem 1rem; }
-.total strong { font: 600 1.3rem var(--font-heading); color: var(--candle); }
-
 .outcome { justify-items: center; align-content: start; gap: .1rem; height: auto; padding: .5rem .25rem; border-radius: 0 0 .6rem .6rem; }
 .outcome small { font-size: .72rem; color: var(--muted-foreground); }
 .outcome small.danger { color: var(--fault); }

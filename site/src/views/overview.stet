@@ -2,11 +2,12 @@
 import ../performance
 import ../planner
 import ../rules/choir { Part, Singer }
-import ../rules/verdict { Merit, most_pies }
+import ../rules/verdict { Merit }
 import ../rules/visit { Sung, Visit }
 import ./lineup_editor { LineupEditor }
 import ./route_editor { RouteEditor }
 import ./pie { Pie }
+import ./tally { Tally }
 import ./toolbar { Toolbar }
 
 pub view Overview() {
@@ -24,10 +25,7 @@ pub view Overview() {
       </div>
     }
     <div class="band results">
-      <p class="total" role="status">
-        <Pie is_earned/>
-        <strong>"{planner.pies} of {most_pies} mince pies"</strong>
-      </p>
+      <Tally/>
       <div class="doors">
         for visit in planner.visits key visit.door { <Outcome visit={visit}/> }
       </div>
