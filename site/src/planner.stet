@@ -1,4 +1,5 @@
 // The plan that's being made, and the evening that follows from it.
+import json { Json }
 import storage
 import extra/undo
 import ./rules/plan { Change, Plan }
@@ -9,6 +10,10 @@ import ./rules/presets
 import ./rules/verdict
 import ./rules/visit
 
+// Each carol's plan is saved as its code, under the carol's name.
+data SavedPlans { codes: Map<Text, Text> = Map() }
+SavedPlans is Json
+
 // Each tab remembers its own carol.
 live carol_name = storage.slot("carol", "", area: :session)
 pub live carol = Carol.from_name(@carol_name.value) else Carol.jingle
@@ -16,10 +21,9 @@ pub live carol = Carol.from_name(@carol_name.value) else Carol.jingle
 // The door that's being looked at.
 pub var door: Door = 0
 
-// Each carol's plan is saved as its code, under the carol's name. When another tab changes one, the
-// histories are dropped, so that Undo can't erase that tab's work.
-live codes =
-  storage.slot("plans", Map<Text, Text>(), on.outside_change: @histories = no_histories())
+// When another tab changes a plan, the histories are dropped, so that Undo can't erase its work.
+live saved =
+  storage.slot("plans", SavedPlans {}, on.outside_change: @histories = no_histories())
 
 var histories = no_histories()
 
@@ -33,7 +37,7 @@ pub live pies = @verdicts.sum(found => found.pies())
 fn no_histories() -> List<undo.History<Plan>> { Carol.all.map(_ => undo.History<Plan>.new()) }
 
 pub fn plan_for(wanted: Carol) -> Plan {
-  plan_code.parse(@codes.value.get(wanted.name) else "") else presets.first_plan(wanted)
+  plan_code.parse(@saved.value.codes.get(wanted.name) else "") else presets.first_plan(wanted)
 }
 
 pub fn choose_carol(chosen: Carol) {
@@ -68,5 +72,5 @@ pub fn redo_change() {
 
 fn keep(next: Plan) {
   name = Text(@carol.name)
-  @codes.change(it => it[name] = plan_code.write(next))
+  @saved.change(it => it.codes[name] = plan_code.write(next))
 }

@@ -22,7 +22,7 @@ test "another tab's change shows, and can't be undone from this one" {
 
 test "a saved plan that's damaged gives way to the first plan" {
   tab = open_blank_tab()
-  tab.store(:local, "plans", each(`{"jingle":"AAAAAAAA-B-C-D-E-F"}`, "nonsense"))
+  tab.store(:local, "plans", each(`{"codes":{"jingle":"AAAAAAAA-B-C-D-E-F"}}`, "nonsense"))
   tab.visit("/")
   expect route(tab) == "BADCFGEH"
 }
