@@ -17,6 +17,7 @@
 }
 
 main {
+  --background: #0b1026;
   --card: #151c3a;
   --popover: #1d264b;
   --border: #39446f;
@@ -48,3 +49,6 @@ body { background: none; }
 /* The street, the route and the score share these columns, so that each door lines up with its house. */
 .band { display: grid; grid-template-columns: 1fr 2fr; }
 .doors { display: grid; grid-template-columns: repeat(8, minmax(0, 1fr)); }
+
+.reference { display: grid; grid-template-columns: minmax(0, 1fr) minmax(0, 1.25fr); gap: 2rem 3rem; margin-top: 2rem; padding: 0 1rem; }
+.reference h2 { margin: 0 0 .75rem; font: 700 1.4rem var(--font-heading); color: var(--candle); }

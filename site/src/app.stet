@@ -1,4 +1,5 @@
 import widgets/dialog
+import widgets/shortcuts
 import widgets/tabs
 import widgets/toasts
 import widgets/tooltips
@@ -7,13 +8,31 @@ import ./rules/carols { Carol }
 import ./sound/speaker { BrowserSpeaker, Speaker }
 import ./views/caption { Caption }
 import ./views/door_report { DoorReport }
+import ./views/guide { Guide }
 import ./views/overview { Overview }
+import ./views/roster { Roster }
 import ./views/street { Street }
 
 with Speaker = BrowserSpeaker {}
 
+type Shortcut = undo | redo
+
+const commands = [
+  shortcuts.Command { id: Shortcut.undo, label: "Undo", keys: "mod+z" },
+  shortcuts.Command { id: Shortcut.redo, label: "Redo", keys: "mod+shift+z" },
+]
+
 view Page() {
-  <main class="dark">
+  var listener = shortcuts.Listener()
+
+  <main
+    class="dark"
+    on.keydown={match @listener.press(event, commands) {
+      some(:undo) => planner.undo_change()
+      some(:redo) => planner.redo_change()
+      none => {}
+    }}
+  >
     <header class="masthead">
       <hgroup>
         <h1>"The Dwindling Carolers"</h1>
@@ -34,6 +53,10 @@ view Page() {
       <Caption/>
       <Overview/>
       <DoorReport/>
+      <div class="reference">
+        <Guide/>
+        <Roster/>
+      </div>
     </tabs.Panel>
     <dialog.ConfirmDialog/>
     <toasts.ToastList/>

@@ -170,3 +170,20 @@ test "a hint says what to change, and makes the change when it's asked to" {
   expect lineup(tab, "bass") == ["Gus", "Hugo"] and tab.is_visible("A flawless evening!")
   expect tab.is_visible("There’s nothing left to mend. Sing it!")
 }
+
+test "the roster gives each singer's range, key and door, and follows the route" {
+  tab = open_tab("/")
+  shift(tab, "Hugo’s house", -2)
+  rows = tab.texts(css(".roster tbody tr"))
+  expect rows.size == 8
+  expect rows[0] == "Ada high soprano G4 to C6 A♭ 2" and rows[7] == "Hugo bass E2 to G3 E♭ 6"
+}
+
+test "the keyboard undoes and redoes" {
+  tab = open_tab("/")
+  tab.click("Remove Cleo from the melody")
+  tab.press("ctrl+z")
+  expect lineup(tab, "melody") == ["Bea", "Cleo", "Finn"]
+  tab.press("ctrl+shift+z")
+  expect lineup(tab, "melody") == ["Bea", "Finn"]
+}

@@ -16,7 +16,7 @@ pub view Tally() {
       <strong>"{planner.pies} of {most_pies} mince pies"</strong>
       <small>if planner.pies == most_pies { " A flawless evening!" } else { " Each door has three: tune, harmony and ease." }</small>
     </p>
-    <menus.Popover class="ghost" popup_label="Advice" placement={floating.Placement { side: :top }}>
+    <menus.Popover class="ghost" popup_label="Advice" placement={floating.Placement { side: :top, align: :end }}>
       view label() { <Icon name={icons.lightbulb}/>"Hint" }
       <Hint/>
     </menus.Popover>

@@ -1,0 +1,6 @@
+.roster { min-width: 0; }
+b { color: var(--singer); }
+
+.range { display: block; min-width: clamp(8.5rem, 22vw, 19rem); border-radius: 1rem; background: #ffffff0d; }
+.range > span { position: relative; display: flex; justify-content: space-between; padding: 0 .35rem; border-radius: 1rem; color: #151226; background: var(--singer); }
+.range small { font-size: .7rem; font-weight: 700; line-height: 1.1rem; color: inherit; }
