@@ -52,3 +52,18 @@ body { background: none; }
 
 .reference { display: grid; grid-template-columns: minmax(0, 1fr) minmax(0, 1.25fr); gap: 2rem 3rem; margin-top: 2rem; padding: 0 1rem; }
 .reference h2 { margin: 0 0 .75rem; font: 700 1.4rem var(--font-heading); color: var(--candle); }
+
+/* A narrow screen has each lineup above its row of doors. */
+@media (max-width: 62rem) {
+  .band, .reference { grid-template-columns: minmax(0, 1fr); }
+}
+
+@media (max-width: 40rem) {
+  main { padding-inline: .4rem; }
+  .masthead { padding-inline: .5rem; }
+  .masthead h1 { font-size: 1.6rem; }
+  .masthead [role=tablist] { width: 100%; justify-content: space-between; gap: .5rem; }
+  .masthead [role=tab] { flex-direction: column; gap: 0; height: auto; padding-block: .3rem; font-size: .85rem; }
+  .masthead [role=tab] small { margin: 0; }
+  .reference { padding: 0 .5rem; }
+}

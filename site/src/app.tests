@@ -187,3 +187,15 @@ test "the keyboard undoes and redoes" {
   tab.press("ctrl+shift+z")
   expect lineup(tab, "melody") == ["Bea", "Finn"]
 }
+
+test "the page fits a phone, even with everyone listed for a part" {
+  tab = open_tab("/?carol=deck&plan=ABCDEFGH-ABCDEFGH-H-D-F-B")
+  tab.resize(each(360, 800), 800)
+  expect not tab.overflows_horizontally(css("html"))
+  expect not tab.overflows_horizontally(css(".lineup"))
+}
+
+test "nothing that's done at random breaks the page" {
+  set_time_limit(180s)
+  open_tab("/").run_random_steps(40)
+}

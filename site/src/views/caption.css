@@ -14,3 +14,8 @@
 .done { color: #566192; }
 .now { border-radius: .2rem; background: var(--candle); }
 .lost { color: var(--red-ink); text-decoration: line-through 1px; }
+
+@media (max-width: 40rem) {
+  .caption { min-height: 3.1rem; font-size: 1.1rem; }
+  .advice { font-size: 1rem; }
+}

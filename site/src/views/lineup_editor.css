@@ -25,3 +25,8 @@ h2 { margin: 0; font: 600 1.08rem var(--font-heading); }
 .fit i { width: 1.05rem; border-radius: 3px; font-style: normal; font-size: .75rem; line-height: 1.05rem; text-align: center; color: var(--faint); }
 .fit .suits { color: #0e2a1a; background: #86dca4; }
 .fit .strains { color: var(--fault); background: #ff7b861f; }
+
+@media (max-width: 40rem) {
+  .lineup { padding-left: .5rem; }
+  .then { display: none; }
+}

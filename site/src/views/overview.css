@@ -25,7 +25,28 @@
 .outcome { justify-items: center; align-content: start; gap: .1rem; height: auto; padding: .5rem .25rem; border-radius: 0 0 .6rem .6rem; }
 .outcome small { font-size: .72rem; color: var(--muted-foreground); }
 .outcome small.danger { color: var(--fault); }
-.chords { display: flex; flex-wrap: wrap; justify-content: center; gap: 1px; min-height: 5px; }
-.chords i { width: 5px; height: 5px; border-radius: 50%; background: var(--candle); }
+.chords { display: flex; justify-content: center; align-items: center; gap: 1px; width: 100%; min-height: 5px; }
+.chords i { flex: 0 1 5px; aspect-ratio: 1; border-radius: 50%; background: var(--candle); }
 .chords i.hollow { background: none; box-shadow: inset 0 0 0 1px var(--fault); }
 .pies { display: flex; gap: 2px; }
+
+@media (max-width: 75rem) {
+  .voice p { flex-direction: column; line-height: 1.15; }
+  .voice svg { height: 1.1rem; }
+}
+
+@media (max-width: 62rem) {
+  .band + .band { padding-bottom: .25rem; }
+}
+
+@media (max-width: 40rem) {
+  .slot { padding: .1rem; border-radius: .5rem; }
+  .voice { padding-inline: .2rem; }
+  .voice p { font-size: .72rem; }
+  .voice small { font-size: .55rem; letter-spacing: -.02em; }
+  .vacant { font-size: .65rem; }
+  .outcome { --pie-size: .85rem; padding-block: .4rem; }
+  .outcome small { font-size: .6rem; white-space: normal; line-height: 1.1; text-align: center; }
+  .chords { flex-wrap: wrap; min-height: 17px; align-content: start; }
+  .pies { gap: 0; }
+}

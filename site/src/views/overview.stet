@@ -110,7 +110,7 @@ view Outcome(visit: Visit) {
       } else if visit.present.size == 1 {
         "solo"
       } else {
-        "full chords"
+        "full"<span class="wide-only">" chords"</span>
       }
     </small>
     <span class="pies">

@@ -6,12 +6,11 @@ import ../rules/choir { Singer }
 import ../rules/music { pitch_name }
 
 // `range` is the singer's highest pitch, which is what that column is sorted by.
-pub data Member { singer: Singer, voice: Text, range: Int, wanted: Text, door: Int }
+pub data Member { singer: Singer, range: Int, wanted: Text, door: Int }
 pub Member is fields.Fields
 
 const columns = [
   data_table.column("singer", "Singer"),
-  data_table.column("voice", "Voice", sortable: false, cell_class: "wide-only"),
   data_table.column("range", "Range"),
   data_table.column("wanted", "Key", sortable: false),
   data_table.column("door", "Door", numeric: true),
@@ -20,7 +19,6 @@ const columns = [
 fn member(singer: Singer) -> Member {
   Member {
     singer,
-    voice: singer.voice,
     range: singer.highest,
     wanted: planner.carol.key_for(singer).title,
     door: planner.plan.route.door_of(singer) + 1,
@@ -36,7 +34,7 @@ pub view Roster() {
     <data_table.Table table={@table} label="The carolers" cards={false}>
       view cell(row, field) {
         match field {
-          "singer" => <b class="singer-{row.singer.name}">{row.singer.title}</b>
+          "singer" => <span class="who"><b class="singer-{row.singer.name}">{row.singer.title}</b><small>" {row.singer.voice}"</small></span>
           "range" => <Range singer={row.singer}/>
           else => "{@table.cell_text(row, field)}"
         }

@@ -5,3 +5,14 @@
 .house { display: grid; line-height: 1.2; white-space: nowrap; }
 .house b { color: var(--singer); font-size: .85rem; }
 .house small { color: var(--muted-foreground); font-size: .78rem; }
+
+@media (max-width: 75rem) {
+  .route :global(.sortable-handle) { width: 1.1rem; padding-inline: .175rem; }
+}
+
+@media (max-width: 40rem) {
+  .route :global(.sortable-row) { flex-direction: column; margin: 0 .1rem; padding: 0 0 .25rem; text-align: center; }
+  .route :global(.sortable-handle) { width: 100%; height: 1.5rem; min-height: 0; padding: .375rem calc(50% - 9px); }
+  .house b { font-size: .68rem; letter-spacing: -.02em; }
+  .house small { font-size: .7rem; }
+}

@@ -29,7 +29,22 @@ svg { display: block; width: 100%; margin-bottom: -1px; }
 
 @keyframes fall { to { translate: 0 var(--tile); } }
 
+@media (max-width: 62rem) {
+  /* The picture is wider than the screen, and pans to keep the current door in the middle. */
+  svg {
+    --zoom: 150%;
+    width: var(--zoom);
+    max-width: none;
+    margin-left: clamp(100% - var(--zoom), 50% - var(--zoom) * (4.5 + var(--door)) / 12, 0%);
+    transition: margin-left 1.1s ease-in-out;
+  }
+}
+
+@media (max-width: 40rem) {
+  svg { --zoom: 270%; }
+}
+
 @media (prefers-reduced-motion: reduce) {
   .snowfall, .walker.walking > :global(g) { animation: none; }
-  .plot, .walker, .walker.indoors { transition: none; }
+  svg, .plot, .walker, .walker.indoors { transition: none; }
 }
