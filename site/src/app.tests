@@ -199,3 +199,9 @@ test "nothing that's done at random breaks the page" {
   set_time_limit(180s)
   open_tab("/").run_random_steps(40)
 }
+
+test "where no single change helps, the hint gives away part of a flawless plan" {
+  tab = open_tab("/?carol=jingle&plan=ADCFHGEB-BCF-G-DE-FH-ACH")
+  tab.click("Hint")
+  expect tab.has_text(css(".hint"), "the last three home are Ada, Eli and Cleo.")
+}

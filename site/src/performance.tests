@@ -1,5 +1,6 @@
 import test_tabs { BrowserTab, css, open_tab, wait }
-import ./page_helpers { look_at_door }
+import ./page_helpers { look_at_door, shift }
+import ./sound/listening { strength_of }
 import ./sound/soundtrack { Stereo }
 
 with test_tabs, Speaker = FakeSpeaker {}
@@ -93,4 +94,18 @@ test "those with parts open their mouths, and then the host alone goes in" {
   wait(6.5s)
   expect tab.name_of(css(".street svg")) == "Outside Dot’s house: Cleo, Eli, Finn, Gus and Hugo."
   expect tab.count(css(".mouth")) == 0 and tab.count(css(".home")) == 3
+}
+
+test "the sound is that of the plan on the screen" {
+  set_time_limit(120s)
+  tab = open_tab("/?carol=jingle&plan=ACDEBFGH-B-H-D-E-A")
+  look_at_door(tab, 5)
+  tab.click("Hear this door")
+  tab.click("Stop")
+  shift(tab, "Bea’s house", -1)
+  tab.click("Hear this door")
+
+  // In G the melody ends on B4. Once Bea has gone in early, that note is gone too.
+  strengths = Speaker.play.calls.map(call => strength_of(71, call.args.sound.left, 6.7, 7.0))
+  expect strengths.size == 2 and strengths[0] > 0.03 and strengths[1] < 0.005
 }

@@ -22,8 +22,7 @@ pub live carol = Carol.from_name(@carol_name.value) else Carol.jingle
 pub var door: Door = 0
 
 // When another tab changes a plan, the histories are dropped, so that Undo can't erase its work.
-live saved =
-  storage.slot("plans", SavedPlans {}, on.outside_change: @histories = no_histories())
+live saved = storage.slot("plans", SavedPlans {}, on.outside_change: @histories = no_histories())
 
 var histories = no_histories()
 

@@ -57,7 +57,7 @@ fn strains_in(visit: Visit, part: Part) -> List<Strain> {
 pub table Merit | title: Str | wanted: Str {
   tune          | "Tune"     | "every note of the melody is heard"
   harmony       | "Harmony"  | "no chord is hollow, and nobody stands idle while a part is vacant"
-  ease          | "Ease"     | "nobody strains for a note"
+  ease          | "Ease"     | "somebody sings, and nobody strains for a note"
 }
 
 pub const most_pies = door_count * Merit.all.size

@@ -76,6 +76,7 @@ pub fn Visit.notes_of(self, singer: Singer) -> List<Sung> {
     result.size == @line().steps.size and every at, step in @line().steps {
       written = @written_pitch(part, step)
       result[at].start == step.start
+        and result[at].length == step.length
         and (result[at].pitch == written) == (singer.lowest <= written <= singer.highest)
     }
   } else {

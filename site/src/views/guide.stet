@@ -5,9 +5,13 @@ pub view Guide() {
   <section class="guide">
     <h2>"How the evening goes"</h2>
     <ol>
-      <li>"At each door the carolers sing one line, in the key that the house asks for. Then the one who lives there goes in, and is never heard again."</li>
+      <li>
+        "At each door the carolers sing one line, in the key that the house asks for. Then the one who lives there goes in, and is never heard again."
+      </li>
       <li>"The parts matter in this order: melody, bass, alto, tenor, descant."</li>
-      <li>"A vacant part goes to its first understudy who’s still out and has no more important part. An understudy will drop a lesser part to take it."</li>
+      <li>
+        "A vacant part goes to its first understudy who’s still out and has no more important part. An understudy will drop a lesser part to take it."
+      </li>
       <li>"Nobody sings two notes at once. Anyone with no part holds a lantern."</li>
     </ol>
     <h3>"Each house has three mince pies"</h3>
@@ -16,6 +20,8 @@ pub view Guide() {
         <li><Pie is_earned/><span><b>{merit.title}</b>", if {merit.wanted}."</span></li>
       }
     </ul>
-    <p>"Nobody expects a chord from the last singer. All 24 pies can be won in every carol, but the bass line isn’t always the one to keep."</p>
+    <p>
+      "Nobody expects a chord from the last singer. All 24 pies can be won in every carol, but the bass line isn’t always the one to keep."
+    </p>
   </section>
 }

@@ -1,6 +1,6 @@
 // The eight singers, with their ranges and their houses.
-import extra/data_table
 import fields
+import extra/data_table
 import ../planner
 import ../rules/choir { Singer }
 import ../rules/music { pitch_name }
@@ -34,7 +34,10 @@ pub view Roster() {
     <data_table.Table table={@table} label="The carolers" cards={false}>
       view cell(row, field) {
         match field {
-          "singer" => <span class="who"><b class="singer-{row.singer.name}">{row.singer.title}</b><small>" {row.singer.voice}"</small></span>
+          "singer" => <span class="who">
+            <b class="singer-{row.singer.name}">{row.singer.title}</b>
+            <small>" {row.singer.voice}"</small>
+          </span>
           "range" => <Range singer={row.singer}/>
           else => "{@table.cell_text(row, field)}"
         }

@@ -3,6 +3,7 @@ svg { display: block; width: 100%; margin-bottom: -1px; }
 
 .plot { cursor: grab; user-select: none; transition: translate .45s ease, scale .15s; }
 .plot.held { cursor: grabbing; scale: 1.08; filter: drop-shadow(0 0 8px var(--candle)); transition: scale .15s; }
+.street:has(.held) .plot:not(.held) { opacity: .55; }
 
 .walker { pointer-events: none; transition: translate 1.1s ease-in-out, scale .9s ease-in, opacity .2s; }
 .walker.indoors { scale: .6; opacity: 0; transition: translate .9s ease-in-out, scale .9s, opacity .25s .75s; }

@@ -14,9 +14,19 @@ pub view Tally() {
     <Pie is_earned/>
     <p class="total" role="status">
       <strong>"{planner.pies} of {most_pies} mince pies"</strong>
-      <small>if planner.pies == most_pies { " A flawless evening!" } else { " Each door has three: tune, harmony and ease." }</small>
+      <small>
+        if planner.pies == most_pies {
+          " A flawless evening!"
+        } else {
+          " Each door has three: tune, harmony and ease."
+        }
+      </small>
     </p>
-    <menus.Popover class="ghost" popup_label="Advice" placement={floating.Placement { side: :top, align: :end }}>
+    <menus.Popover
+      class="ghost"
+      popup_label="Advice"
+      placement={floating.Placement { side: :top, align: :end }}
+    >
       view label() { <Icon name={icons.lightbulb}/>"Hint" }
       <Hint/>
     </menus.Popover>
@@ -25,7 +35,7 @@ pub view Tally() {
 
 view Hint() {
   live found = advice.best_change(planner.carol, planner.plan)
-  live last_out = presets.flawless_plan(planner.carol).route.hosts[5..].map(singer => singer)
+  live flawless_route = presets.flawless_plan(planner.carol).route.hosts
 
   <div class="hint" tabindex="-1">
     if @found is some(best) {
@@ -34,7 +44,9 @@ view Hint() {
     } else if planner.pies == most_pies {
       <p>"There’s nothing left to mend. Sing it!"</p>
     } else {
-      <p>"No single change would help, so try something bolder. In one flawless evening, the last three home are {remarks.names(@last_out)}."</p>
+      <p>
+        "No single change would help, so try something bolder. In one flawless evening, the last three home are {remarks.names(@flawless_route[5..])}."
+      </p>
     }
   </div>
 }
