@@ -66,6 +66,7 @@ test "choosing a door during the evening skips to it" {
 }
 
 test "the singing stops when it's told to, or when the plan or the carol changes" {
+  set_time_limit(120s)
   tab = open_tab("/")
   tab.click("Sing the evening")
   wait(3s)

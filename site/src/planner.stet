@@ -31,7 +31,7 @@ pub live can_undo = @histories[Int(@carol)].can_undo()
 pub live can_redo = @histories[Int(@carol)].can_redo()
 pub live visits = visit.evening(@carol, @plan)
 pub live verdicts = @visits.map(verdict.judge)
-pub live pies = @verdicts.sum(found => found.pies())
+pub live pies = verdict.pies_for(@visits)
 
 fn no_histories() -> List<undo.History<Plan>> { Carol.all.map(_ => undo.History<Plan>.new()) }
 

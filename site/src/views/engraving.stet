@@ -40,17 +40,16 @@ pub fn raising_sign(key: Key) -> Accidental {
   if key.sharps < 0 { :natural } else { :sharp }
 }
 
-// A step's share of the page's width. Its note stands at `x`.
-pub data Column { x: F64, width: F64, begins_bar: Bool }
+// Where a step's share of the page begins.
+pub data Column { x: F64, begins_bar: Bool }
 
 // A long note gets more room than a short one, but less than its time, so that each syllable fits.
 pub fn columns(line: Line, left: F64, right: F64) -> List<Column> {
   unit = (right - left) / F64(line.steps.sum(step => step.length + 3))
   var found = List<Column>(), x = left
   for step in line.steps {
-    width = unit * F64(step.length + 3)
-    found.push(Column { x, width, begins_bar: step.start > 0 and step.start % eighths_in_bar == 0 })
-    x += width
+    found.push(Column { x, begins_bar: step.start > 0 and step.start % eighths_in_bar == 0 })
+    x += unit * F64(step.length + 3)
   }
 
   found
