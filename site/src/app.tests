@@ -205,3 +205,29 @@ test "where no single change helps, the hint gives away part of a flawless plan"
   tab.click("Hint")
   expect tab.has_text(css(".hint"), "the last three home are Ada, Eli and Cleo.")
 }
+
+test "the sheet music has each part in its own clef, and in the tune's rhythm" {
+  tab = open_tab("/")
+  look_at_door(tab, 6)
+
+  // The bass begins with five D's on its middle line, and the tenor with five A's in its second
+  // space.
+  expect tab.count(css("[data-staff=bass] ellipse[transform^='translate(0 -14)']")) == 5
+  expect tab.count(css("[data-staff=tenor] ellipse[transform^='translate(0 -10.5)']")) == 5
+
+  // "Oh, what fun" has three eighth notes, one dotted note and two half notes.
+  signs =
+    [".flag", ".note circle", ".open"].map(sign => tab.count(css("[data-staff=melody] {sign}")))
+  expect signs == [3, 1, 2]
+}
+
+test "the shape in the score rises and falls with the tune" {
+  tab = open_tab("/")
+
+  // "Dashing through" leaps up nine semitones and comes down two.
+  heights = [1, 2, 3].map(
+    note => tab.attribute(css("[data-part=melody] .slot:first-child rect:nth-child({note})"), "y")
+      else ""
+  )
+  expect heights == ["3", "-6", "-4"]
+}
