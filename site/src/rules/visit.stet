@@ -1,9 +1,11 @@
 // One stop on the route, and the notes that each singer makes there.
 import ./carols { Carol }
 import ./casting { Cast, cast_at }
-import ./choir { Door, Part, Singer, door_count }
+import ./choir { Door, Part, Singer, door_count, part_count }
 import ./music { Key, Line, Step }
 import ./plan { Plan }
+
+part evening_rules
 
 pub type Visit {
   pub readonly carol: Carol,
@@ -13,12 +15,24 @@ pub type Visit {
   pub readonly present: List<Singer>,
   pub readonly cast: Cast,
 }
+  // The party is one smaller at each door, and nobody is in it twice.
+  claim @present.size == door_count - @door and @present.has(@host)
+  claim every singer: Singer { @present.count(other => other == singer) <= 1 }
+  // Only those who are there have parts.
+  claim every part: Part {
+    if @cast.singer_of(part) is some(singer) { @present.has(singer) }
+  }
 
 pub fn Visit.new(carol: Carol, plan: Plan, door: Door) -> Visit {
+  claim result.carol == carol and result.door == door
+  claim result.host == plan.route.hosts[door] and result.present == plan.route.hosts[door..]
+  claim result.cast == cast_at(plan, door)
+
   hosts = plan.route.hosts
   Visit { carol, door, host: hosts[door], present: hosts[door..], cast: cast_at(plan, door) }
 }
 
+// The page draws and sings these visits, and no others.
 pub fn evening(carol: Carol, plan: Plan) -> List<Visit> {
   claim result.size == door_count
   claim every door in 0..door_count { result[door] == Visit(carol, plan, door) }
@@ -94,10 +108,4 @@ pub fn Visit.notes_of(self, singer: Singer) -> List<Sung> {
       reach: reach(singer, written),
     }
   })
-}
-
-pub proof fn never_heard_again(carol: Carol, plan: Plan, door: Door, later: Door) {
-  claim if door < later {
-    evening(carol, plan)[later].notes_of(plan.route.hosts[door]).is_empty()
-  }
 }

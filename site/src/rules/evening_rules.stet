@@ -1,0 +1,142 @@
+// The brief's rules, claimed of the evening that the page draws and sings. They're worded in terms
+// of what each visit holds, and use none of the helpers that work that out.
+part of visit
+
+// All eight set out, and the houses come in the order of the route.
+pub proof fn the_evening_follows_the_route(carol: Carol, plan: Plan, door: Door, singer: Singer) {
+  spec visits = evening(carol, plan)
+  claim visits[0].present.has(singer)
+  claim visits[door].door == door and visits[door].host == plan.route.hosts[door]
+  claim visits[door].carol == carol
+}
+
+// The host is the only one to leave, and nobody joins. The last host leaves an empty street.
+pub proof fn only_the_host_goes_in(carol: Carol, plan: Plan, door: Door, singer: Singer) {
+  spec visits = evening(carol, plan)
+  spec walks_on = door + 1 < door_count and visits[door + 1].present.has(singer)
+  claim visits[door].present.has(visits[door].host)
+  claim walks_on == (visits[door].present.has(singer) and singer != visits[door].host)
+}
+
+pub proof fn never_heard_again(carol: Carol, plan: Plan, door: Door, later: Door) {
+  spec visits = evening(carol, plan)
+  spec gone = visits[door].host
+  claim if door < later { not visits[later].present.has(gone) }
+  claim if door < later {
+    every part: Part { visits[later].cast.singer_of(part) != some(gone) }
+  }
+
+  claim if door < later { visits[later].notes_of(gone).is_empty() }
+}
+
+// Present, and not covering a part that's more important than this one.
+spec fn is_free_for(visit: Visit, part: Part, singer: Singer) -> Bool {
+  visit.present.has(singer) and every other: Part {
+    if Int(other) < Int(part) { visit.cast.singer_of(other) != some(singer) }
+  }
+}
+
+// A part goes to the first listed singer who's free, and is vacant only if none is.
+pub proof fn the_first_free_singer_covers(carol: Carol, plan: Plan, door: Door, part: Part) {
+  spec visit = evening(carol, plan)[door]
+  claim visit.cast.singer_of(part)
+    == plan.lineup(part).singers.first_where(singer => is_free_for(visit, part, singer))
+
+  prove every singer: Singer {
+    is_free_for(visit, part, singer) != is_taken(plan, door, Int(part), singer)
+  } by {
+    free_or_taken(carol, plan, door, part, singer)
+  }
+}
+
+// Nobody is pushed out of a part. They keep it until they go in, or take a more important one.
+pub proof fn nobody_is_displaced(carol: Carol, plan: Plan, door: Door, part: Part, singer: Singer) {
+  spec visits = evening(carol, plan)
+  claim if door + 1 < door_count and visits[door].cast.singer_of(part) == some(singer) {
+    singer == visits[door].host or any next: Part {
+      Int(next) <= Int(part) and visits[door + 1].cast.singer_of(next) == some(singer)
+    }
+  }
+
+  if door + 1 < door_count and visits[door].cast.singer_of(part) == some(singer) {
+    prove is_taken(plan, door, Int(part) + 1, singer)
+    the_taken_stay_taken(plan, door, Int(part) + 1)
+    prove is_taken(plan, door + 1, Int(part) + 1, singer)
+    if singer != visits[door].host {
+      prove not plan.route.hosts[..door + 1].has(singer)
+      prove cast_at(plan, door + 1).singers[..Int(part) + 1].has(some(singer))
+    }
+  }
+}
+
+// Nobody is given a part that they aren't listed for, or stands idle while one that they are listed
+// for is vacant.
+pub proof fn the_lists_are_honored(
+  carol: Carol,
+  plan: Plan,
+  door: Door,
+  part: Part,
+  singer: Singer,
+) {
+  spec visit = evening(carol, plan)[door]
+  spec is_listed = plan.lineup(part).singers.has(singer)
+  claim if visit.cast.singer_of(part) == some(singer) { is_listed }
+  claim if is_listed and visit.idle().has(singer) { visit.cast.singer_of(part) is not none }
+
+  the_first_free_singer_covers(carol, plan, door, part)
+  prove if visit.idle().has(singer) { is_free_for(visit, part, singer) }
+}
+
+// The rest of this file only serves the proofs above.
+
+// Gone home, or busy with one of the `parts` most important parts.
+spec fn is_taken(plan: Plan, door: Door, parts: Int, singer: Singer) -> Bool {
+  require 0 <= parts <= part_count
+
+  plan.route.hosts[..door].has(singer) or cast_at(plan, door).singers[..parts].has(some(singer))
+}
+
+proof fn free_or_taken(carol: Carol, plan: Plan, door: Door, part: Part, singer: Singer) {
+  claim is_free_for(Visit(carol, plan, door), part, singer)
+    != is_taken(plan, door, Int(part), singer)
+
+  prove plan.route.hosts == plan.route.hosts[..door] + plan.route.hosts[door..]
+  prove plan.route.hosts[..door].has(singer) != plan.route.hosts[door..].has(singer)
+}
+
+proof fn the_taken_stay_taken(plan: Plan, door: Door, parts: Int) {
+  require door + 1 < door_count, 0 <= parts <= part_count
+  claim every singer: Singer {
+    if is_taken(plan, door, parts, singer) { is_taken(plan, door + 1, parts, singer) }
+  }
+
+  if parts > 0 {
+    the_taken_stay_taken(plan, door, parts - 1)
+    prove every singer: Singer {
+      if is_taken(plan, door, parts, singer) { is_taken(plan, door + 1, parts, singer) }
+    } by {
+      one_more_part(plan, door, parts - 1, singer)
+    }
+  }
+}
+
+// Whoever was passed over for a part is passed over again, so its singer is still the first choice.
+proof fn one_more_part(plan: Plan, door: Door, part: Int, singer: Singer) {
+  require door + 1 < door_count, 0 <= part < part_count
+  require every other: Singer {
+    if is_taken(plan, door, part, other) { is_taken(plan, door + 1, part, other) }
+  }
+
+  claim if is_taken(plan, door, part + 1, singer) { is_taken(plan, door + 1, part + 1, singer) }
+
+  spec listed = plan.lineups[part].singers
+  spec now = cast_at(plan, door).singers
+  spec next = cast_at(plan, door + 1).singers
+  prove now[..part + 1] == now[..part] + [now[part]]
+  prove next[..part + 1] == next[..part] + [next[part]]
+  prove now[part] == listed.first_where(other => not is_taken(plan, door, part, other))
+  prove next[part] == listed.first_where(other => not is_taken(plan, door + 1, part, other))
+  prove if now[part] == some(singer) and not is_taken(plan, door + 1, part, singer) {
+    next[part] == some(singer)
+  }
+}
