@@ -87,6 +87,21 @@ pub proof fn the_lists_are_honored(
   prove if visit.idle().has(singer) { is_free_for(visit, part, singer) }
 }
 
+// Whoever has a part has no other, so the notes of that one part are all that they sing.
+pub proof fn nobody_has_two_parts(carol: Carol, plan: Plan, door: Door, one: Part, other: Part) {
+  spec cast = evening(carol, plan)[door].cast
+  claim if one != other and cast.singer_of(one) is some(singer) {
+    cast.singer_of(other) != some(singer)
+  }
+}
+
+// Each door has the next line of the carol, in the key that its own house asks for.
+pub proof fn each_house_has_its_key(carol: Carol, plan: Plan, door: Door) {
+  spec visit = evening(carol, plan)[door]
+  claim visit.key() == carol.key_for(plan.route.hosts[door])
+  claim visit.line() == carol.line_at(door)
+}
+
 // The rest of this file only serves the proofs above.
 
 // Gone home, or busy with one of the `parts` most important parts.

@@ -73,6 +73,8 @@ pub type Line { pub readonly steps: List<Step>, pub readonly length: Int }
       @steps[earlier].start + @steps[earlier].length <= @steps[later].start
     }
   }
+  // No note sticks out of its line, so none is left to sing when the host goes in.
+  claim every step in @steps { 0 <= step.start and step.start + step.length <= @length }
 
 // Sets words, with hyphens between their syllables, to a tune that's written as in tunes.stet.
 // It returns none unless every row has an entry for each syllable.

@@ -47,11 +47,20 @@ pub fn Visit.key(self) -> Key { @carol.key_for(@host) }
 pub fn Visit.line(self) -> read Line { @carol.line_at(@door) }
 
 pub fn Visit.written_pitch(self, part: Part, step: Step) -> Int {
+  // Each part has its own note, moved from C to the key that this house asks for.
+  claim result == step.notes[Int(part)].pitch_in(:c) + @carol.key_for(@host).semitones
+
   step.note_for(part).pitch_in(@key())
 }
 
 // Those who are present and have no part. They hold the lanterns.
-pub fn Visit.idle(self) -> List<Singer> { @present.filter(singer => @cast.part_of(singer) is none) }
+pub fn Visit.idle(self) -> List<Singer> {
+  claim every singer: Singer {
+    result.has(singer) == (@present.has(singer) and not @cast.singers.has(some(singer)))
+  }
+
+  @present.filter(singer => @cast.part_of(singer) is none)
+}
 
 pub type Reach = comfortable | too_high | too_low
 
@@ -67,6 +76,10 @@ pub fn reach(singer: Singer, pitch: Int) -> Reach {
 
 // Whether a singer would have every note of a part at this door, whoever is cast in it.
 pub fn Visit.suits(self, singer: Singer, part: Part) -> Bool {
+  claim result == every step in @line().steps {
+    singer.lowest <= @written_pitch(part, step) <= singer.highest
+  }
+
   @line().steps.all(step => reach(singer, @written_pitch(part, step)) == :comfortable)
 }
 
@@ -91,10 +104,23 @@ pub fn Visit.notes_of(self, singer: Singer) -> List<Sung> {
       written = @written_pitch(part, step)
       result[at].start == step.start
         and result[at].length == step.length
+        and result[at].syllable == step.syllable
         and (result[at].pitch == written) == (singer.lowest <= written <= singer.highest)
     }
   } else {
     result.is_empty()
+  }
+
+  // A note that's out of reach is marked as too high or too low, and is sung at the nearer limit.
+  claim if @cast.part_of(singer) is some(part) {
+    every at, step in @line().steps {
+      written = @written_pitch(part, step)
+      match result[at].reach {
+        :comfortable => result[at].pitch == written
+        :too_high => written > singer.highest and result[at].pitch == singer.highest
+        :too_low => written < singer.lowest and result[at].pitch == singer.lowest
+      }
+    }
   }
 
   part = @cast.part_of(singer) else return []
