@@ -41,9 +41,12 @@ pub const middle_c = 60
 pub fn pitch_name(pitch: Int) -> Text { "{pitch_names[pitch.floor_mod(12)]}{pitch / 12 - 1}" }
 
 // `letters` counts letter names up from middle C, and so gives the note's place on a staff.
-pub data Note { letters: Int, is_raised: Bool }
+// Its limits are those of the notation, from "c0" to "b9".
+pub data Note { letters: Int, is_raised: Bool } where -28 <= letters <= 41
 
 pub fn Note.pitch_in(self, key: Key) -> Int {
+  claim never panics
+
   natural = middle_c + 12 * @letters.floor_div(7) + major_scale[@letters.floor_mod(7)]
   natural + key.semitones + (if @is_raised { 1 } else { 0 })
 }

@@ -3,6 +3,8 @@ import ./choir { Part, Singer, door_count }
 import ./music { Chord, Step }
 import ./visit { Reach, Visit, reach }
 
+part verdict_rules
+
 // A note counts only if somebody has the part and can reach it.
 pub fn is_heard(visit: Visit, part: Part, step: Step) -> Bool {
   singer = visit.cast.singer_of(part) else return false
@@ -14,10 +16,30 @@ pub fn expected_chord(visit: Visit, step: Step) -> Chord? {
   if visit.door == door_count - 1 { none } else { step.chord }
 }
 
+// One of the notes that count has this name, which is in semitones above the keynote.
+spec fn sounds(visit: Visit, step: Step, name: Int) -> Bool {
+  any part: Part {
+    is_heard(visit, part, step) and step.notes[Int(part)].pitch_in(:c).floor_mod(12) == name
+  }
+}
+
 pub fn is_hollow(visit: Visit, step: Step) -> Bool {
+  // The third is missing, or is all that's left. Passing notes and the last solo aren't judged.
+  claim if step.chord is some(chord) and visit.present.size > 1 {
+    has_body = sounds(visit, step, chord.root) or sounds(visit, step, chord.fifth)
+    result != (sounds(visit, step, chord.third) and has_body)
+  } else {
+    not result
+  }
+
   chord = expected_chord(visit, step) else return false
   heard = Part.all.filter(part => is_heard(visit, part, step))
-  not chord.is_filled_by(heard.map(part => step.note_for(part).pitch_in(:c)))
+  pitches = heard.map(part => step.note_for(part).pitch_in(:c))
+  prove every name in 0..12 {
+    sounds(visit, step, name) == any pitch in pitches { pitch.floor_mod(12) == name }
+  }
+
+  not chord.is_filled_by(pitches)
 }
 
 // Some notes of a part that were beyond its singer, all in one direction.
@@ -33,7 +55,22 @@ pub data Verdict {
   is_silent: Bool,
 }
 
+// Somebody has the part, and can't reach one of its notes.
+spec fn is_strained(visit: Visit, part: Part) -> Bool {
+  visit.cast.singer_of(part) is not none
+    and any step in visit.line().steps { not is_heard(visit, part, step) }
+}
+
 pub fn judge(visit: Visit) -> Verdict {
+  claim result.lost_notes == visit.line().steps.count(step => not is_heard(visit, :melody, step))
+  claim result.hollow_chords == visit.line().steps.count(step => is_hollow(visit, step))
+  claim result.is_silent == every part: Part { visit.cast.singer_of(part) is none }
+  claim result.strains.is_empty() == every part: Part { not is_strained(visit, part) }
+  claim every part: Part {
+    result.neglected.has(part)
+      == (visit.cast.singer_of(part) is none and not visit.idle().is_empty())
+  }
+
   steps = visit.line().steps
   vacant = Part.all.filter(part => visit.cast.singer_of(part) is none)
   Verdict {
@@ -46,6 +83,11 @@ pub fn judge(visit: Visit) -> Verdict {
 }
 
 fn strains_in(visit: Visit, part: Part) -> List<Strain> {
+  claim result.is_empty() != is_strained(visit, part)
+  claim every strain in result {
+    strain.part == part and visit.cast.singer_of(part) == some(strain.singer)
+  }
+
   singer = visit.cast.singer_of(part) else return []
   reaches = visit.line().steps.map(step => reach(singer, visit.written_pitch(part, step)))
   [Reach.too_high, Reach.too_low]

@@ -1,0 +1,44 @@
+// The score tells the truth about what's sung. The verdict is worked out from the written music, so
+// these claims set it beside the notes that the sound is made from.
+part of verdict
+
+// Somebody sings a part's note, at the pitch that's written.
+spec fn rings_true(visit: Visit, part: Part, at: Int) -> Bool {
+  require 0 <= at < visit.line().steps.size
+
+  singer = visit.cast.singer_of(part) else return false
+  note = visit.notes_of(singer).get(at) else return false
+  note.pitch == visit.written_pitch(part, visit.line().steps[at])
+}
+
+pub proof fn a_note_counts_if_it_rings_true(visit: Visit, part: Part, at: Int) {
+  require 0 <= at < visit.line().steps.size
+  claim is_heard(visit, part, visit.line().steps[at]) == rings_true(visit, part, at)
+}
+
+pub proof fn the_tune_is_judged_fairly(visit: Visit) {
+  spec steps = visit.line().steps
+  claim judge(visit).earns(:tune) == every step in steps { is_heard(visit, :melody, step) }
+
+  count_range(steps, step => not is_heard(visit, :melody, step))
+}
+
+pub proof fn the_harmony_is_judged_fairly(visit: Visit) {
+  spec steps = visit.line().steps
+  spec has_full_chords = every step in steps { not is_hollow(visit, step) }
+  spec has_vacancy = any part: Part { visit.cast.singer_of(part) is none }
+  spec is_neglectful = has_vacancy and not visit.idle().is_empty()
+  claim judge(visit).earns(:harmony) == (has_full_chords and not is_neglectful)
+
+  spec found = judge(visit)
+  prove if not found.neglected.is_empty() { found.neglected.has(found.neglected[0]) }
+  prove found.neglected.is_empty() != is_neglectful
+  count_range(steps, step => is_hollow(visit, step))
+  prove (found.hollow_chords == 0) == has_full_chords
+}
+
+pub proof fn ease_is_judged_fairly(visit: Visit) {
+  spec is_sung = any part: Part { visit.cast.singer_of(part) is not none }
+  spec is_easy = every part: Part { not is_strained(visit, part) }
+  claim judge(visit).earns(:ease) == (is_sung and is_easy)
+}
