@@ -1,5 +1,5 @@
 // All that's heard during one visit.
-import ../rules/choir { Part }
+import ../rules/choir { Part, Singer }
 import ../rules/music { middle_c }
 import ../rules/visit { Visit }
 import ./effects
@@ -20,10 +20,44 @@ table placing(part: Part) -> Placing {
   :descant => Placing { volume: 0.1, side: -0.3 }
 }
 
+// No part is turned down to nothing, on either side.
+claim every part: Part {
+  placing(part).volume >= 0.1 and placing(part).side.abs() <= 0.6
+}
+
+// A voice was made for this singer, and put in the mix at their part's place, on the first beat.
+spec fn is_mixed_in(singer: Singer, part: Part) -> Bool {
+  any voice.sing(who, _, _) returned sung {
+    who == singer and Stereo.add(_, sung, schedule.first_note, placing(part)) called
+  }
+}
+
 pub fn render(visit: Visit) -> Stereo {
+  // A voice is made only for somebody who's there and has a part, just once, and from their notes.
+  claim before voice.sing(singer, notes, pace) {
+    visit.present.has(singer)
+      and visit.cast.part_of(singer) is not none
+      and not voice.sing(singer) called
+      and notes == visit.notes_of(singer)
+      and identical(pace, schedule.seconds_per_eighth(visit))
+  }
+
+  // Nobody who has a part is left out.
+  claim every singer: Singer {
+    if visit.cast.part_of(singer) is some(part) { is_mixed_in(singer, part) }
+  }
+
+  // All else that's added is four footsteps, the pitch pipe and the door.
+  claim if succeeds { Stereo.add.calls.size == voice.sing.calls.size + 6 }
+
   silence = List.filled(samples_in(schedule.duration(visit)), 0.0)
   var mix = Stereo { left: silence, right: silence }
-  for singer in visit.present {
+  for at, singer in visit.present {
+    invariant Stereo.add.calls.size == voice.sing.calls.size
+    invariant every done in visit.present[..at] {
+      if visit.cast.part_of(done) is some(part) { is_mixed_in(done, part) }
+    }
+
     part = visit.cast.part_of(singer) else continue
     sung = voice.sing(singer, visit.notes_of(singer), schedule.seconds_per_eighth(visit))
     mix.add(sung, schedule.first_note, placing(part))

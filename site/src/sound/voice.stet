@@ -13,10 +13,33 @@ const block_size = 24
 const sine_wave = List.filled_by(wave_size, at => sine(1.0, F64(at) / F64(wave_size)))
 const hiss = signal.noise(1200)
 
+// Up to the note's end, the sound has these very samples.
+spec fn holds_note(sound: [F64], note: Sung, seconds_per_eighth: F64, voiced: [F64]) -> Bool {
+  end = samples_in(F64(note.start + note.length) * seconds_per_eighth)
+  voiced.size <= end <= sound.size and identical(sound[end - voiced.size..end], voiced)
+}
+
 // Renders one singer's notes, which start at time 0. Each stays within its own span of samples.
 pub fn sing(singer: Singer, notes: [Sung], seconds_per_eighth: F64) -> List<F64> {
+  // Each note is voiced once, in order, and nothing else is.
+  claim before sing_note(who, note, _, _) {
+    who == singer and notes.get(sing_note.calls.size) == some(note)
+  }
+
+  claim if succeeds { sing_note.calls.size == notes.size }
+
+  // No note is laid over another.
+  claim every sing_note(_, note, _, _) returned voiced {
+    holds_note(result, note, seconds_per_eighth, voiced)
+  }
+
   var sound = List<F64>()
   for at, note in notes {
+    invariant sing_note.calls.size == at
+    invariant every sing_note(_, done, _, _) returned voiced {
+      holds_note(sound, done, seconds_per_eighth, voiced)
+    }
+
     sound.grow_by(samples_in(F64(note.start) * seconds_per_eighth) - sound.size, 0.0)
     end = samples_in(F64(note.start + note.length) * seconds_per_eighth)
     previous_pitch = if at == 0 { note.pitch } else { notes[at - 1].pitch }
@@ -27,6 +50,8 @@ pub fn sing(singer: Singer, notes: [Sung], seconds_per_eighth: F64) -> List<F64>
 }
 
 fn sing_note(singer: Singer, note: Sung, previous_pitch: Int, length: Int) -> List<F64> {
+  claim result.size == length
+
   wave = wave_for(singer, note)
   var sound = List.filled(length, 0.0), phase = 0.0, muffled = 0.0
   for start in 0..length by block_size {
