@@ -1,7 +1,9 @@
 import ../rules/carols { Carol }
-import ../rules/helpers { plan_of }
+import ../rules/choir { Door, door_count }
+import ../rules/helpers { plan_after, plan_of }
+import ../rules/plan { Change }
 import ../rules/presets
-import ./listening { peak, strength_of }
+import ./listening { impurity, loudness_of, peak, strength_of }
 
 // The fifth house asks for G, and its line ends on a chord of a whole bar, from 6.6 to 8.2 seconds.
 fn last_chord_has(lineups: Str, pitch: Int) -> Bool {
@@ -22,6 +24,102 @@ test "a part is heard at its pitch, and isn't once its singer has gone home" {
 test "nothing is heard of a verse when nobody has a part" {
   sound = render(Visit(:jingle, plan_of("ABCDEFGH-A-B-C-D-E"), 5)).left
   expect peak(sound[samples_in(3.0)..samples_in(9.0)]) < 0.0001
+}
+
+// A singer's voice as it's heard in a choir of five, at the second door. It's the difference that
+// it makes to the sound if the part's lead is the one who went in at the first door instead.
+fn voice_in_choir(carol: Carol, singer: Singer, part: Part) -> (Visit, Stereo) {
+  var plan = plan_of("ABCDEFGH-B-H-D-F-A")
+  plan.apply(:set_lead(part, singer))
+  spare = Singer.all.first_where(other => plan.lineups.all(lineup => lineup.lead() != other))
+    else panic("eight singers can't all lead")
+  plan.apply(:move_house(spare, 0))
+  visit = Visit(carol, plan, 1)
+  plan.apply(:set_lead(part, spare))
+  (choir, others) = (render(visit), render(Visit(carol, plan, 1)))
+  left = List.filled_by(choir.left.size, at => choir.left[at] - others.left[at])
+  right = List.filled_by(choir.right.size, at => choir.right[at] - others.right[at])
+  (visit, Stereo { left, right })
+}
+
+test "anyone in any part is heard on both sides, singing its notes one at a time" {
+  set_time_limit(120s)
+  (singer, part) = (each(Singer.all), each(Part.all))
+  carol = Carol.all[(Int(singer) + Int(part)) % Carol.all.size]
+  (visit, heard) = voice_in_choir(carol, singer, part)
+  eighth = 30.0 / F64(carol.tempo)
+  for sound in [heard.left, heard.right] {
+    expect peak(sound[..samples_in(1.9)]) == 0.0
+    for step in carol.line_at(1).steps {
+      written = step.note_for(part).pitch_in(carol.key_for(visit.host))
+      (from, to) = (1.9 + F64(step.start) * eighth, 1.9 + F64(step.start + step.length) * eighth)
+
+      // A note is sampled after it has settled, and before it fades.
+      moments = List.filled_by(step.length, at => from + 0.115 + F64(at) * eighth)
+      if written > singer.highest {
+        // A strained voice is rough and flat, and is sampled only before it first cracks.
+        expect loudness_of(sound, from, to) > 0.02
+        expect impurity(singer.highest - 1, singer.highest, sound, moments[0]) < 0.25
+      } else if written < singer.lowest {
+        expect loudness_of(sound, from, to) > 0.01
+        expect moments.all(at => impurity(singer.lowest, singer.lowest, sound, at) < 0.25)
+      } else {
+        expect loudness_of(sound, from, to) > 0.025
+        expect moments.all(at => impurity(written, written, sound, at) < 0.03)
+
+        // A note that's an octave too high would repeat at the written pitch too.
+        expect moments.all(at => impurity(written + 12, written + 12, sound, at) > 0.2)
+      }
+    }
+  }
+}
+
+// The house's keynote, the singers' voices and their echoes on one side, added up a part at a time.
+fn plain_choir(visit: Visit, length: Int, side: F64, delays: [Int]) -> List<F64> {
+  var sound = List.filled(length, 0.0)
+  for at, sample in effects.pitch_pipe(60 + visit.carol.key_for(visit.host).semitones) {
+    sound[samples_in(1.2) + at] = 0.06 * 0.5.sqrt() * sample
+  }
+
+  for part in Part.all {
+    singer = visit.cast.singer_of(part) else continue
+    gain = placing(part).volume * (0.5 + 0.5 * side * placing(part).side).sqrt()
+    sung = voice.sing(singer, visit.notes_of(singer), 30.0 / F64(visit.carol.tempo))
+    for at, sample in sung { sound[samples_in(1.9) + at] += gain * sample }
+  }
+
+  effects.add_echoes(edit sound, delays)
+  sound
+}
+
+// The footsteps have died away by the first note, at 1.9 seconds.
+fn expect_only_the_choir(visit: Visit) {
+  mix = render(visit)
+  left = plain_choir(visit, mix.left.size, -1.0, [709, 887, 1063, 1327])
+  right = plain_choir(visit, mix.right.size, 1.0, [761, 929, 1129, 1259])
+  for (heard, expected) in [(mix.left, left), (mix.right, right)] {
+    extra = List.filled_by(heard.size, at => heard[at] - expected[at])
+    expect peak(extra[samples_in(1.9)..samples_in(schedule.door_shuts(visit))]) < 0.0001
+
+    // The singing is over before the host's door shuts, and all is quiet before the next visit.
+    expect peak(expected[samples_in(schedule.door_shuts(visit))..]) < 0.0001
+    expect peak(heard[heard.size - 100..]) < 0.005 and peak(heard) < 1.0
+  }
+}
+
+test "at every door of a first plan, the choir is all that's heard until the door shuts" {
+  set_time_limit(120s)
+  carol = each(Carol.all)
+  expect_only_the_choir(Visit(carol, presets.first_plan(carol), each(0..door_count)))
+}
+
+test "whatever the plan, the choir is all that's heard until the door shuts" (
+  carol: Carol,
+  changes: List<Change>,
+  door: Door,
+) {
+  set_time_limit(120s)
+  expect_only_the_choir(Visit(carol, plan_after(changes), door))
 }
 
 test "a full choir doesn't clip, and has died away before the next door" {
