@@ -60,6 +60,8 @@ action perform(chosen: Program, first: Door) {
     await follow(visit)
   }
 
+  // If the browser held the sound up, as it does for a phone call, there's still some left to play.
+  Speaker.hush()
   @program = none
   if chosen == :one_door { @phase = none }
 }

@@ -66,6 +66,9 @@
     // How many samples have been played.
     position: () => contexts.length ? Math.round(context().currentTime * context().sampleRate) : 0,
 
+    // Stands for a phone call, which suspends the sound and may bring it back by itself.
+    setRunning(isRunning) { context().isRunning = isRunning },
+
     async ready() {
       while (!document.querySelector(".report")) await new Promise(done => realTimeout(done, 20))
     },

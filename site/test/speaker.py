@@ -149,6 +149,20 @@ def the_choir_can_start_again_after_a_stop():
     expect_only_door(6, finish(), started, 8)
 
 
+def a_sound_that_was_held_up_does_not_outlast_its_visit():
+    open_page()
+    click(".hear")
+    wait(3)
+    tab.run("recorder.setRunning(false)")
+    wait(8)
+    tab.run("recorder.setRunning(true)")
+    resumed = choose_door(7)
+    wait(3)
+    sound = finish()
+    assert peak(sound, resumed - samples(0.2), resumed) > 0.1
+    assert peak(sound, resumed + samples(FADE)) < SILENCE
+
+
 recorder = pathlib.Path(__file__).with_name("recorder.js").read_text()
 with chromium.open_tab(os.environ["SITE"], recorder) as tab:
     for test in [
@@ -157,6 +171,7 @@ with chromium.open_tab(os.environ["SITE"], recorder) as tab:
         stopping_or_changing_anything_silences_the_choir,
         skipping_ahead_leaves_nobody_behind_singing,
         the_choir_can_start_again_after_a_stop,
+        a_sound_that_was_held_up_does_not_outlast_its_visit,
     ]:
         print(test.__name__.replace("_", " "), flush=True)
         test()
