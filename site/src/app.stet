@@ -5,7 +5,10 @@ import widgets/toasts
 import widgets/tooltips
 import ./planner
 import ./rules/carols { Carol }
+import ./rules/visit { Visit }
+import ./sound/soundtrack
 import ./sound/speaker { BrowserSpeaker, Speaker }
+import ./sound/voice
 import ./views/caption { Caption }
 import ./views/door_report { DoorReport }
 import ./views/guide { Guide }
@@ -14,6 +17,19 @@ import ./views/roster { Roster }
 import ./views/street { Street }
 
 with Speaker = BrowserSpeaker {}
+
+// Every visit that the page draws or sings is one of an evening's, whose rules are proved.
+claim never uses Visit.new except [visit.evening]
+
+// All that the page plays is a visit's soundtrack, just as it was mixed.
+claim before BrowserSpeaker.play(_, sound) {
+  any soundtrack.render returned mixed { identical(mixed, sound) }
+}
+
+// Nothing goes around the mix or the speaker's port.
+claim never uses voice.sing except [soundtrack.render]
+claim never uses voice.sing_note except [voice.sing]
+claim never uses speaker.start except [BrowserSpeaker.play]
 
 type Shortcut = undo | redo
 
