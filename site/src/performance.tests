@@ -1,6 +1,7 @@
 import test_tabs { BrowserTab, css, open_tab, wait }
 import ./page_helpers { look_at_door, shift }
-import ./sound/listening { strength_of }
+import ./rules/presets
+import ./sound/listening { peak, strength_of }
 import ./sound/soundtrack { Stereo }
 
 with test_tabs, Speaker = FakeSpeaker {}
@@ -42,6 +43,18 @@ test "the whole evening visits each house once, and ends with the count of pies"
 
   expect caption(tab) == "Everyone is home, with 11 of the 24 mince pies."
   expect tab.is_visible("Sing the evening") and Speaker.play.calls.size == 8
+
+  // The page's JavaScript may round differently from this test's own code.
+  for door, call in Speaker.play.calls {
+    mix = soundtrack.render(Visit(:jingle, presets.first_plan(:jingle), door))
+    for (played, expected) in [
+      (call.args.sound.left, mix.left),
+      (call.args.sound.right, mix.right),
+    ] {
+      expect played.size == expected.size
+      expect peak(List.filled_by(played.size, at => played[at] - expected[at])) < 0.000001
+    }
+  }
 }
 
 test "one door can be heard alone, and the words that the tune loses are struck out" {
@@ -74,6 +87,18 @@ test "the singing stops when it's told to, or when the plan or the carol changes
   expect Speaker.hush.calls.size == 1 and tab.is_visible("Sing the evening")
   wait(20s)
   expect Speaker.play.calls.size == 1 and caption(tab).starts_with("Drag the houses")
+}
+
+test "the singing stops when the plan is changed by an undo, a move or another tab" {
+  set_time_limit(120s)
+  (tab, other) = (open_tab("/"), open_tab("/"))
+  tab.click("Remove Cleo from the melody")
+  tab.click("Sing the evening")
+  wait(3s)
+  each(tab.click("Undo"), shift(tab, "Bea’s house", 1), other.click("Remove Finn from the melody"))
+  expect Speaker.hush.calls.size == 1 and tab.is_visible("Sing the evening")
+  wait(20s)
+  expect Speaker.play.calls.size == 1
 }
 
 test "a browser with no sound says so, and still shows the evening"

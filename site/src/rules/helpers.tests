@@ -1,5 +1,8 @@
-import ./plan { Change, Plan }
+import random
+import ./choir { Part, Singer }
+import ./plan { Change, Lineup, Plan }
 import ./plan_code
+import ./route { Route }
 
 pub fn plan_of(code: Str) -> Plan { plan_code.parse(code) else panic("{code} isn't a plan") }
 
@@ -8,4 +11,19 @@ pub fn plan_after(changes: [Change]) -> Plan {
   var plan = plan_of("ABCDEFGH-BCE-HGF-DCA-FEG-AB")
   for change in changes { plan.apply(change) }
   plan
+}
+
+// For tests that are too slow for hundreds of generated plans. A part has up to three understudies.
+pub fn shuffled_plan(seed: Int) -> Plan {
+  var numbers = random.new(seed), hosts: List<Singer> = Singer.all, leads: List<Singer> = Singer.all
+  numbers.shuffle(edit hosts)
+  numbers.shuffle(edit leads)
+  var lineups = List<Lineup>()
+  for lead in leads[..Part.all.size] {
+    var others = Singer.all.filter(singer => singer != lead)
+    numbers.shuffle(edit others)
+    lineups.push(Lineup.of_singers([lead] + others[..numbers.below(4)]) else panic("no lineup"))
+  }
+
+  Plan.of_lineups(Route.through(hosts) else panic("no route"), lineups) else panic("no plan")
 }
