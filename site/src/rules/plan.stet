@@ -20,6 +20,7 @@ pub fn Lineup.understudies(self) -> List<Singer> { @singers[1..] }
 
 fn Lineup.without(self, understudy: Singer) -> Lineup {
   claim result.lead() == @lead()
+  claim result.understudies() == @understudies().filter(other => other != understudy)
 
   Lineup { singers: [@lead()] + @singers[1..].filter(other => other != understudy) }
 }
@@ -27,9 +28,16 @@ fn Lineup.without(self, understudy: Singer) -> Lineup {
 // A rank counts from 0, and one that's past the end means last.
 fn Lineup.with_understudy(self, singer: Singer, rank: Size) -> Lineup {
   claim result.lead() == @lead()
+  claim result.singers.filter(other => other != singer) == @singers.filter(other => other != singer)
+  claim if singer != @lead() {
+    result.singers[min(rank + 1, result.singers.size - 1)] == singer
+  }
 
   if singer == @lead() { return self }
   var singers = copy @without(singer).singers
+  prove @singers == [@lead()] + @understudies()
+  prove singers == [@lead()] + @without(singer).understudies()
+  prove singers == @singers.filter(other => other != singer)
   singers.insert(min(rank + 1, singers.size), singer)
   Lineup { singers }
 }
@@ -74,7 +82,37 @@ pub type Change =
   | place_understudy(part: Part, singer: Singer, rank: Size)
   | drop_understudy(part: Part, singer: Singer)
 
+// Everybody else who's listed for a part, in the order that they're asked.
+spec fn others(plan: Plan, part: Part, singer: Singer) -> [Singer] {
+  plan.lineup(part).singers.filter(other => other != singer)
+}
+
 pub fn Plan.apply(edit self, change: Change) {
+  // A change does what was asked.
+  claim match change {
+    :move_house(host, door) => @route.hosts[door] == host
+    :set_lead(part, singer) => @lineup(part).lead() == singer
+    :place_understudy(part, singer, rank) => singer == @lineup(part).lead()
+      or @lineup(part).singers[min(rank + 1, @lineup(part).singers.size - 1)] == singer
+    :drop_understudy(part, singer) => not @lineup(part).understudies().has(singer)
+  }
+
+  // Only a move changes the route, and it changes no lineup.
+  claim if change is :move_house(host, _) {
+    @lineups == old @lineups
+      and @route.hosts.filter(other => other != host)
+        == (old @route).hosts.filter(other => other != host)
+  } else {
+    @route == old @route
+  }
+
+  // Nobody else loses their turn when an understudy is added, moved or dropped.
+  claim if change is :place_understudy(part, singer, _) | :drop_understudy(part, singer) {
+    @lineup(part).lead() == (old self).lineup(part).lead()
+      and others(self, part, singer) == others(old self, part, singer)
+      and every other: Part { other == part or @lineup(other) == (old self).lineup(other) }
+  }
+
   match change {
     :move_house(host, door) => @route.move(host, door)
     :set_lead(part, singer) => @set_lead(part, singer)
