@@ -26,6 +26,12 @@ test "every note belongs to its chord, and the five parts fill it" {
   }
 }
 
+test "each key sounds as it's named" {
+  key = each(Key.all)
+  names = "C D♭ D E♭ E F G♭ G A♭ A B♭ B".words().list()
+  expect key.title == names[key.semitones]
+}
+
 test "no two houses ask for the same key" {
   carol = each(Carol.all)
   expect Set.of(Singer.all.map(host => carol.key_for(host))).size == door_count

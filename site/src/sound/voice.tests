@@ -1,5 +1,5 @@
 import ../rules/visit { Reach }
-import ./listening { peak, strength_of }
+import ./listening { impurity, peak, strength_of }
 
 fn note(start: Int, pitch: Int, reach: Reach = :comfortable) -> Sung {
   Sung { start, length: 2, syllable: "la", pitch, reach }
@@ -30,4 +30,16 @@ test "a note that's out of reach doesn't ring true" {
   clear = strength_of(55, sing(:hugo, [note(0, 55)], 0.25), 0.05, 0.45)
   strained = sing(:hugo, [note(0, 55, each(Reach.too_high, Reach.too_low))], 0.25)
   expect strength_of(55, strained, 0.05, 0.45) < clear / 2.0
+}
+
+test "a voice that cracks drops by a fourth, and is still only one note" {
+  singer = each(Singer.all)
+  sound = sing(singer, [note(0, singer.highest, :too_high)], 0.5)
+  for at in [0.11, 0.25, 0.35, 0.45, 0.65, 0.85] {
+    expect impurity(singer.highest - 1, singer.highest, sound, at) < 0.25
+  }
+
+  for at in [0.16, 0.56] {
+    expect impurity(singer.highest - 6, singer.highest - 5, sound, at) < 0.25
+  }
 }
