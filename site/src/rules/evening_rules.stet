@@ -59,13 +59,9 @@ pub proof fn nobody_is_displaced(carol: Carol, plan: Plan, door: Door, part: Par
   }
 
   if door + 1 < door_count and visits[door].cast.singer_of(part) == some(singer) {
-    prove is_taken(plan, door, Int(part) + 1, singer)
     the_taken_stay_taken(plan, door, Int(part) + 1)
     prove is_taken(plan, door + 1, Int(part) + 1, singer)
-    if singer != visits[door].host {
-      prove not plan.route.hosts[..door + 1].has(singer)
-      prove cast_at(plan, door + 1).singers[..Int(part) + 1].has(some(singer))
-    }
+    if singer != visits[door].host { prove not plan.route.hosts[..door + 1].has(singer) }
   }
 }
 
@@ -115,7 +111,6 @@ proof fn free_or_taken(carol: Carol, plan: Plan, door: Door, part: Part, singer:
   claim is_free_for(Visit(carol, plan, door), part, singer)
     != is_taken(plan, door, Int(part), singer)
 
-  prove plan.route.hosts == plan.route.hosts[..door] + plan.route.hosts[door..]
   prove plan.route.hosts[..door].has(singer) != plan.route.hosts[door..].has(singer)
 }
 
@@ -147,9 +142,6 @@ proof fn one_more_part(plan: Plan, door: Door, part: Int, singer: Singer) {
   spec listed = plan.lineups[part].singers
   spec now = cast_at(plan, door).singers
   spec next = cast_at(plan, door + 1).singers
-  prove now[..part + 1] == now[..part] + [now[part]]
-  prove next[..part + 1] == next[..part] + [next[part]]
-  prove now[part] == listed.first_where(other => not is_taken(plan, door, part, other))
   prove next[part] == listed.first_where(other => not is_taken(plan, door + 1, part, other))
   prove if now[part] == some(singer) and not is_taken(plan, door + 1, part, singer) {
     next[part] == some(singer)

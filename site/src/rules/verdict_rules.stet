@@ -31,10 +31,8 @@ pub proof fn the_harmony_is_judged_fairly(visit: Visit) {
   claim judge(visit).earns(:harmony) == (has_full_chords and not is_neglectful)
 
   spec found = judge(visit)
-  prove if not found.neglected.is_empty() { found.neglected.has(found.neglected[0]) }
   prove found.neglected.is_empty() != is_neglectful
   count_range(steps, step => is_hollow(visit, step))
-  prove (found.hollow_chords == 0) == has_full_chords
 }
 
 pub proof fn ease_is_judged_fairly(visit: Visit) {

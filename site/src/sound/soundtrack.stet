@@ -58,6 +58,13 @@ pub fn render(visit: Visit) -> Stereo {
       if visit.cast.part_of(done) is some(part) { is_mixed_in(done, part) }
     }
 
+    // Nobody is in the party twice, so nobody is voiced twice.
+    invariant every other: Singer {
+      not voice.sing(other) called or visit.present[..at].has(other)
+    }
+
+    prove not visit.present[..at].has(singer)
+
     part = visit.cast.part_of(singer) else continue
     sung = voice.sing(singer, visit.notes_of(singer), schedule.seconds_per_eighth(visit))
     mix.add(sung, schedule.first_note, placing(part))

@@ -35,11 +35,6 @@ pub fn sing(singer: Singer, notes: [Sung], seconds_per_eighth: F64) -> List<F64>
 
   var sound = List<F64>()
   for at, note in notes {
-    invariant sing_note.calls.size == at
-    invariant every sing_note(_, done, _, _) returned voiced {
-      holds_note(sound, done, seconds_per_eighth, voiced)
-    }
-
     sound.grow_by(samples_in(F64(note.start) * seconds_per_eighth) - sound.size, 0.0)
     end = samples_in(F64(note.start + note.length) * seconds_per_eighth)
     previous_pitch = if at == 0 { note.pitch } else { notes[at - 1].pitch }
