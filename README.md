@@ -14,9 +14,9 @@ plans are saved in the browser.
 
 It's written in Stet, whose pages are experimental. It has been tried only in Chromium.
 
-    stet run --watch    # serves it at http://127.0.0.1:8080
-    stet test           # runs the tests, some of them in Chromium
-    stet prove          # proves the claims
+    stet run --watch       # serves it at http://127.0.0.1:8080
+    stet test --scripts    # runs the tests, which need Chromium and Python 3
+    stet prove             # proves the claims
 
 ## Where the brief was silent
 
@@ -29,41 +29,77 @@ It's written in Stet, whose pages are experimental. It has been tried only in Ch
   sticks at their limit, and that note counts for neither the tune nor the chord.
 - A chord is hollow if its third is missing, or is all that's left of it. Passing notes and the
   last door's solo aren't judged for that.
-- Changing the plan or the carol stops the singing.
+- Changing the plan or the carol stops the singing. Choosing a door skips to it, and an earlier one
+  is a replay, with whoever was out then. A sound that's cut off fades within a quarter of a second.
+- "Two notes at once" is about the singer. The street's echo of one note does run on into the next.
 
 ## What's proved
 
-These hold for every plan that can be made, saved or opened from a link.
+These hold for every plan that can be made, saved or opened from a link. They say nothing about a
+call that panics.
 
-- **Exactly one singer leaves at each door.** A route calls at each singer's house once, and the
-  one who leaves is the one who lives there ([route.stet](site/src/rules/route.stet)).
-- **They're never heard again.** At each later door they have no part and no notes
-  ([casting.stet](site/src/rules/casting.stet), [visit.stet](site/src/rules/visit.stet)).
+**The evening** ([evening_rules.stet](site/src/rules/evening_rules.stet),
+[visit.stet](site/src/rules/visit.stet)). Every visit that the page draws or sings is one of an
+evening's, and these are claimed of those visits.
+
+- **Exactly one singer leaves at each door.** All eight set out, the houses come in the route's
+  order, the one who leaves is the one who lives there, and nobody joins.
+- **They're never heard again.** At each later door they're absent, and have no part and no notes.
 - **A part goes to the first listed singer who's present and has no more important part,** and is
-  vacant only if there's none. The leads begin, and somebody has the melody for as long as anyone
-  who's listed for it is out ([casting.stet](site/src/rules/casting.stet)).
+  vacant only if there's none. So nobody is pushed out of a part, is given one that they aren't
+  listed for, or stands idle while one that they're listed for is vacant.
 - **Nobody sings two notes at once.** Nobody has two parts, and a singer's notes never overlap.
-- **Every note is within its singer's range.** Whoever has a part sings each of its notes, and at
-  the written pitch just when they can reach it ([visit.stet](site/src/rules/visit.stet)).
+- **Every note is within its singer's range.** Whoever has a part sings each of its notes, in the
+  house's key, and at the written pitch just when they can reach it. Any other note is marked as too
+  high or too low, and is sung at that limit.
 
-The proofs end at each singer's list of notes, and say nothing about a call that panics.
+**The verdict** ([verdict_rules.stet](site/src/rules/verdict_rules.stet),
+[verdict.stet](site/src/rules/verdict.stet)). A note counts just when somebody sings it as it's
+written. The lost notes and the hollow chords are counted from those, and each pie is earned just
+when the page's guide says. How many notes a strain covers, and which way, is only tested, and so
+is adding up the pies.
+
+**Edits** ([plan.stet](site/src/rules/plan.stet)). Moving a house, or adding, moving or dropping an
+understudy, does that and leaves everyone else in their order. Choosing a lead makes them the lead.
+Where the old lead goes is only tested.
+
+**What goes into the sound** ([soundtrack.stet](site/src/sound/soundtrack.stet),
+[voice.stet](site/src/sound/voice.stet), [app.stet](site/src/app.stet)).
+
+- Each singer who has a part is voiced once, from their own notes, and is handed to the mixer at a
+  volume that isn't nothing. Nobody else is voiced.
+- A voice is made a note at a time, and no note's samples are laid over another's.
+- The speaker is only ever given a visit's soundtrack, and no other file may use the browser's sound.
+
+These proofs stop at the samples. They don't say what one note sounds like, that the mixer adds up
+correctly, that the soundtrack is that of the door on the screen, or that the speaker plays it.
 
 ## What's only tested
 
-- The tunes, their chords, and moving them to a house's key.
-- Finding lost notes, hollow chords and strain, counting the pies, and the hints. Each carol's
-  flawless plan is tested to win all 24.
-- That an edit changes a plan in the way that was asked for, and that a plan's code reads back.
-- Turning the notes into sound. The tests measure its pitch, its timing and its peaks. The vibrato
-  and the cracks bend a note's pitch, so the sound itself can stray beyond a singer's range. Nobody
-  has judged it by ear.
-- All that the page draws, and its dragging, playback, undo, saving and links.
+- **The sound itself.** Each singer is tried in each part of a full choir, and their voice is picked
+  out of the mix. It has to be audible on both sides, in time, and one note at the right pitch. For
+  generated plans, the mix has to equal a plain sum of the voices. The vibrato and the cracks bend a
+  note's pitch, so the sound can stray beyond a singer's range. Nobody has judged it by ear.
+- **The speaker.** [speaker.py](site/test/speaker.py) records the built page through Chromium's Web
+  Audio, on a clock of its own and with no real loudspeaker. Each door has to sound as the page
+  reaches it, and nothing earlier may be left after a stop, a skip, a change of plan or a sound that
+  was held up.
+- **That the page shows and plays the right visit.** The score, the street and the sheet music are
+  read back for shuffled plans, and one whole evening's sound is compared sample by sample.
+- The tunes, their chords, the pitch of each written note, and the tables of keys and ranges.
+- The remarks and the hints. Each carol's flawless plan is tested to win all 24 pies.
+- That a plan's code reads back, which every edit relies on, since the page keeps plans as codes.
+- The rest of what the page draws, and its dragging, undo, saving and links.
+
+Checked as the page runs: a code from a link or from storage is refused unless it's a whole, valid
+plan.
 
 ## The code
 
 site/src/rules has the rules and the music, and site/src/sound the synthesizer. Apart from the
 speaker, both are plain functions. The state is in planner.stet, performance.stet and sharing.stet,
-and site/src/views draws it. The carols are traditional, and were arranged for this page.
+and site/src/views draws it. site/test has the script that listens to the speaker. The carols are
+traditional, and were arranged for this page.
 
 The page uses Stet's look, icons, sortable, data_table, undo, tabs, menus, dialog, toasts, tooltips
 and shortcuts. It leaves out two parts that might have fitted:
