@@ -46,8 +46,10 @@ evening's, and these are claimed of those visits.
   order, the one who leaves is the one who lives there, and nobody joins.
 - **They're never heard again.** At each later door they're absent, and have no part and no notes.
 - **A part goes to the first listed singer who's present and has no more important part,** and is
-  vacant only if there's none. So nobody is pushed out of a part, is given one that they aren't
-  listed for, or stands idle while one that they're listed for is vacant.
+  vacant only if there's none. The leads begin, and somebody has the melody for as long as anyone
+  who's listed for it is out ([casting.stet](site/src/rules/casting.stet)).
+- **Nobody is pushed aside.** A singer keeps a part until they go in or take a more important one.
+  Nobody is given a part that they aren't listed for, or stands idle while one of theirs is vacant.
 - **Nobody sings two notes at once.** Nobody has two parts, and a singer's notes never overlap.
 - **Every note is within its singer's range.** Whoever has a part sings each of its notes, in the
   house's key, and at the written pitch just when they can reach it. Any other note is marked as too
@@ -69,7 +71,7 @@ Where the old lead goes is only tested.
 - Each singer who has a part is voiced once, from their own notes, and is handed to the mixer at a
   volume that isn't nothing. Nobody else is voiced.
 - A voice is made a note at a time, and no note's samples are laid over another's.
-- The speaker is only ever given a visit's soundtrack, and no other file may use the browser's sound.
+- The speaker is only ever given a visit's soundtrack, and no other file may use Web Audio.
 
 These proofs stop at the samples. They don't say what one note sounds like, that the mixer adds up
 correctly, that the soundtrack is that of the door on the screen, or that the speaker plays it.
