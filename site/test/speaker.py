@@ -160,7 +160,25 @@ def a_sound_that_was_held_up_does_not_outlast_its_visit():
     wait(3)
     sound = finish()
     assert peak(sound, resumed - samples(0.2), resumed) > 0.1
-    assert peak(sound, resumed + samples(FADE)) < SILENCE
+    assert peak(sound, resumed) < SILENCE
+
+
+def a_host_is_not_heard_from_indoors_after_a_hold_up():
+    open_page()
+    choose_door(5)
+    click(".hear")
+    wait(3)
+    tab.run("recorder.setRunning(false)")
+    wait(2)
+    tab.run("recorder.setRunning(true)")
+    wait(4.3)
+    assert tab.run("document.querySelector('.house.singer-bea.home') !== null")
+    indoors = tab.run("recorder.position()")
+    wait(0.3)
+
+    # Bea's last note is B4.
+    heard = strength(71, finish()[0], indoors / RATE)
+    assert heard < 0.001, heard
 
 
 recorder = pathlib.Path(__file__).with_name("recorder.js").read_text()
@@ -171,6 +189,7 @@ with chromium.open_tab(os.environ["SITE"], recorder) as tab:
         stopping_or_changing_anything_silences_the_choir,
         skipping_ahead_leaves_nobody_behind_singing,
         the_choir_can_start_again_after_a_stop,
+        a_host_is_not_heard_from_indoors_after_a_hold_up,
         a_sound_that_was_held_up_does_not_outlast_its_visit,
     ]:
         print(test.__name__.replace("_", " "), flush=True)
