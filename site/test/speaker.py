@@ -7,6 +7,7 @@ import functools
 import json
 import os
 import pathlib
+import random
 import sys
 
 sys.dont_write_bytecode = True
@@ -17,7 +18,10 @@ import chromium
 PLAN = "/?carol=jingle&plan=ACDEBFGH-B-H-DF-E-A"
 RATE = 24_000
 
-# A visit takes 9.716 seconds, and the recorder's clock moves in steps of 0.05.
+# The recorder's clock moves in steps of this many seconds.
+TICK = 0.05
+
+# A visit takes 9.716 seconds, which is rounded up to a tick.
 VISIT_SECONDS = 9.75
 
 # This is 80 decibels below full volume.
@@ -25,6 +29,10 @@ SILENCE = 0.0001
 
 # A sound that's cut off has this many seconds to fade.
 FADE = 0.25
+
+# The sound may be this many seconds behind the picture. A host's door shuts a second after the
+# last note.
+MOST_LAG = 0.55
 
 
 def samples(seconds):
@@ -181,6 +189,38 @@ def a_host_is_not_heard_from_indoors_after_a_hold_up():
     assert heard < 0.001, heard
 
 
+def is_part_of_door(heard, number, earliest, latest):
+    """Whether these samples are the door's own, from some moment between the two."""
+    alone = door_alone(number)[0] + array.array("f", [0]) * RATE
+    return any(
+        all(abs(sample - alone[start + at]) < SILENCE for at, sample in enumerate(heard))
+        for start in reversed(range(max(samples(earliest), 0), samples(latest)))
+    )
+
+
+def whatever_the_hold_ups_the_sound_keeps_time_with_the_picture():
+    for seed in range(3):
+        numbers = random.Random(seed)
+        open_page()
+        click(".sing")
+        door, seconds, ticks = 1, 0, []
+        while door < 4:
+            for is_running in [True, False]:
+                for _ in range(numbers.choice([1, 3, 8, 15, 40, 90])):
+                    tab.run(f"recorder.setRunning({json.dumps(is_running)})")
+                    start = tab.run("recorder.position()")
+                    has_moved_on = wait(TICK)
+                    ticks.append((door, seconds, start, tab.run("recorder.position()")))
+                    door, seconds = (door + 1, 0) if has_moved_on else (door, seconds + TICK)
+
+        left = finish()[0]
+        assert peak([left]) > 0.1, seed
+        for door, seconds, start, end in ticks:
+            if seconds >= FADE:
+                is_in_time = is_part_of_door(left[start:end], door, seconds - MOST_LAG, seconds + TICK)
+                assert is_in_time, f"Seed {seed}: door {door} is out of time at {seconds:.2f} seconds."
+
+
 recorder = pathlib.Path(__file__).with_name("recorder.js").read_text()
 with chromium.open_tab(os.environ["SITE"], recorder) as tab:
     for test in [
@@ -191,6 +231,7 @@ with chromium.open_tab(os.environ["SITE"], recorder) as tab:
         the_choir_can_start_again_after_a_stop,
         a_host_is_not_heard_from_indoors_after_a_hold_up,
         a_sound_that_was_held_up_does_not_outlast_its_visit,
+        whatever_the_hold_ups_the_sound_keeps_time_with_the_picture,
     ]:
         print(test.__name__.replace("_", " "), flush=True)
         test()
