@@ -31,6 +31,8 @@ It's written in Stet, whose pages are experimental. It has been tried only in Ch
   last door's solo aren't judged for that.
 - Changing the plan or the carol stops the singing. Choosing a door skips to it, and an earlier one
   is a replay, with whoever was out then. A sound that's cut off fades within a quarter of a second.
+- If the browser holds the sound up, as for a phone call, the evening goes on. The sound comes back
+  where the picture has got to, or up to half a second behind it.
 - "Two notes at once" is about the singer. The street's echo of one note does run on into the next.
 
 ## What's proved
@@ -84,8 +86,8 @@ correctly, that the soundtrack is that of the door on the screen, or that the sp
   note's pitch, so the sound can stray beyond a singer's range. Nobody has judged it by ear.
 - **The speaker.** [speaker.py](site/test/speaker.py) records the built page through Chromium's Web
   Audio, on a clock of its own and with no real loudspeaker. Each door has to sound as the page
-  reaches it, and nothing earlier may be left after a stop, a skip, a change of plan or a sound that
-  was held up.
+  reaches it, and keep time with it through random hold-ups. Nothing earlier may be left after a
+  stop, a skip or a change of plan.
 - **That the page shows and plays the right visit.** The score, the street and the sheet music are
   read back for shuffled plans, and one whole evening's sound is compared sample by sample.
 - The tunes, their chords, the pitch of each written note, and the tables of keys and ranges.

@@ -74,5 +74,6 @@ fn follow(visit: Visit) {
     seconds = F64((Clock.monotonic() - began).ms()) / 1000.0
     @phase = schedule.phase_at(visit, seconds)
     if seconds >= schedule.duration(visit) { return }
+    Speaker.keep_up(seconds)
   }
 }

@@ -10,6 +10,7 @@ data FakeSpeaker { has_sound: Bool = true }
 
 FakeSpeaker is Speaker {
   fn play(self, _sound: Stereo) -> Bool { @has_sound }
+  fn keep_up(self, _seconds: F64) {}
   fn hush(self) {}
 }
 
