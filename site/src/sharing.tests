@@ -47,6 +47,23 @@ test "giving up shows a flawless plan, and starting over brings back the first" 
   expect total(tab) == "24 of 24 mince pies"
 }
 
+test "giving up or starting over asks before it replaces somebody's own plan" {
+  tab = open_tab("/")
+  tab.click("Remove Cleo from the melody")
+  tab.click("More")
+  (item, accept, replacement) = each(
+    ("Give up, and show a flawless plan", "Show it", "Cleo"),
+    ("Start over", "Start over", "Bea Cleo Finn"),
+  )
+  tab.click(item)
+  expect tab.is_visible("It will replace your own plan for Jingle Bells.")
+  (answer, expected) = each((accept, replacement), ("Keep mine", "Bea Finn"))
+  tab.click(answer)
+  expect tab.is_focused("More")
+  tab.reload()
+  expect lineup(tab, "melody").join(" ") == expected
+}
+
 test "a copied link has the carol and the plan" {
   tab = open_tab("/")
   tab.click("Remove Cleo from the melody")
