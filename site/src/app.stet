@@ -31,6 +31,19 @@ claim never uses voice.sing except [soundtrack.render]
 claim never uses voice.sing_note except [voice.sing]
 claim never uses speaker.start except [BrowserSpeaker.play]
 
+// Undo doesn't outlast a reload, so nobody's own plan is replaced without their yes.
+claim before planner.adopt(carol, next) {
+  planner.would_lose_work(carol, next) returned false or dialog.confirm returned true
+}
+
+// Otherwise a plan is saved only by an edit, an undo or a redo.
+claim never uses planner.keep except [
+  planner.adopt,
+  planner.change,
+  planner.undo_change,
+  planner.redo_change,
+]
+
 type Shortcut = undo | redo
 
 const commands = [

@@ -35,7 +35,7 @@ pub live pies = verdict.pies_for(@visits)
 
 fn no_histories() -> List<undo.History<Plan>> { Carol.all.map(_ => undo.History<Plan>.new()) }
 
-pub fn plan_for(wanted: Carol) -> Plan {
+fn plan_for(wanted: Carol) -> Plan {
   plan_code.parse(@saved.value.codes.get(wanted.name) else "") else presets.first_plan(wanted)
 }
 
@@ -49,11 +49,22 @@ pub fn look_at(chosen: Door) { @door = chosen }
 pub fn change(wanted: Change) {
   var changed = copy @plan
   changed.apply(wanted)
-  adopt(changed)
+  step_to(changed)
 }
 
-// Replaces the plan, as a step that can be undone.
-pub fn adopt(next: Plan) {
+// Whether a carol has a plan of somebody's own making, which `next` would replace.
+pub fn would_lose_work(wanted: Carol, next: Plan) -> Bool {
+  not [next, presets.first_plan(wanted), presets.flawless_plan(wanted)].has(plan_for(wanted))
+}
+
+// Turns to a carol, and replaces the whole of its plan.
+pub fn adopt(wanted: Carol, next: Plan) {
+  if wanted != @carol { choose_carol(wanted) }
+  step_to(next)
+}
+
+// Makes a step that can be undone.
+fn step_to(next: Plan) {
   if next == @plan { return }
   @histories[Int(@carol)].record(@plan)
   keep(next)

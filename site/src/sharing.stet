@@ -6,7 +6,6 @@ import widgets/toasts
 import ./planner
 import ./rules/carols { Carol }
 import ./rules/plan_code
-import ./rules/presets
 
 pub action copy_link() {
   skip if running
@@ -29,8 +28,7 @@ task open_link {
   (some(carol), some(shared)) = (Carol.from_name(name), plan_code.parse(code))
     else return toasts.show("That link doesn’t hold a whole plan.", kind: :warning)
 
-  own = planner.plan_for(carol)
-  if own != shared and own != presets.first_plan(carol) {
+  if planner.would_lose_work(carol, shared) {
     detail = "It will replace your own plan for {carol.title}."
     if not await dialog.confirm(
       "Open the plan in this link?",
@@ -42,6 +40,5 @@ task open_link {
     }
   }
 
-  planner.choose_carol(carol)
-  planner.adopt(shared)
+  planner.adopt(carol, shared)
 }

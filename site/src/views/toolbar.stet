@@ -40,10 +40,10 @@ pub view Toolbar() {
     <menus.Menu class="ghost icon" aria-label="More">
       view label() { <Icon name={icons.ellipsis}/> }
       <menus.MenuItem on.click={sharing.copy_link()}>"Copy a link to this plan"</menus.MenuItem>
-      <menus.MenuItem on.click={planner.adopt(presets.first_plan(planner.carol))}>
+      <menus.MenuItem on.click={planner.adopt(planner.carol, presets.first_plan(planner.carol))}>
         "Start over"
       </menus.MenuItem>
-      <menus.MenuItem on.click={planner.adopt(presets.flawless_plan(planner.carol))}>
+      <menus.MenuItem on.click={planner.adopt(planner.carol, presets.flawless_plan(planner.carol))}>
         "Give up, and show a flawless plan"
       </menus.MenuItem>
     </menus.Menu>
