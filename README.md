@@ -10,7 +10,8 @@ its score shows where the tune vanished, a chord went hollow or a bass attempted
 
 Each house has three mince pies to give, for the tune, the harmony and singing without strain. All
 24 can be won in each of the three carols. There are hints, undo, and a link to share a plan, and
-plans are saved in the browser.
+plans are saved in the browser. The page asks before a link, starting over or giving up replaces a
+plan of your own.
 
 It's written in Stet, whose pages are experimental. It has been tried only in Chromium.
 
@@ -67,6 +68,9 @@ is adding up the pies.
 understudy, does that and leaves everyone else in their order. Choosing a lead makes them the lead.
 Where the old lead goes is only tested.
 
+**Saved plans** ([app.stet](site/src/app.stet)). A whole plan replaces a carol's only after a yes, or
+after a check has found that nobody's own plan would be lost. That check is only tested.
+
 **What goes into the sound** ([soundtrack.stet](site/src/sound/soundtrack.stet),
 [voice.stet](site/src/sound/voice.stet), [app.stet](site/src/app.stet)).
 
@@ -101,9 +105,9 @@ plan.
 ## The code
 
 site/src/rules has the rules and the music, and site/src/sound the synthesizer. Apart from the
-speaker, both are plain functions. The state is in planner.stet, performance.stet and sharing.stet,
-and site/src/views draws it. site/test has the script that listens to the speaker. The carols are
-traditional, and were arranged for this page.
+speaker, both are plain functions. The state is in planner.stet and performance.stet, whole plans
+come in through sharing.stet and replacing.stet, and site/src/views draws it all. site/test has the
+script that listens to the speaker. The carols are traditional, and were arranged for this page.
 
 The page uses Stet's look, icons, sortable, data_table, undo, tabs, menus, dialog, toasts, tooltips
 and shortcuts. It leaves out two parts that might have fitted:

@@ -1,9 +1,9 @@
 // Links that carry a plan.
 import browser
 import router
-import widgets/dialog
 import widgets/toasts
 import ./planner
+import ./replacing
 import ./rules/carols { Carol }
 import ./rules/plan_code
 
@@ -28,17 +28,5 @@ task open_link {
   (some(carol), some(shared)) = (Carol.from_name(name), plan_code.parse(code))
     else return toasts.show("That link doesn’t hold a whole plan.", kind: :warning)
 
-  if planner.would_lose_work(carol, shared) {
-    detail = "It will replace your own plan for {carol.title}."
-    if not await dialog.confirm(
-      "Open the plan in this link?",
-      detail: detail,
-      accept: "Open it",
-      decline: "Keep mine",
-    ) {
-      return
-    }
-  }
-
-  planner.adopt(carol, shared)
+  await replacing.offer(carol, shared, "Open the plan in this link?", "Open it")
 }

@@ -1,9 +1,9 @@
 import icons { Icon }
 import widgets/menus
 import ../sharing
-import ../rules/presets
 import ../performance
 import ../planner
+import ../replacing
 
 pub view Toolbar() {
   <div class="toolbar">
@@ -40,10 +40,8 @@ pub view Toolbar() {
     <menus.Menu class="ghost icon" aria-label="More">
       view label() { <Icon name={icons.ellipsis}/> }
       <menus.MenuItem on.click={sharing.copy_link()}>"Copy a link to this plan"</menus.MenuItem>
-      <menus.MenuItem on.click={planner.adopt(planner.carol, presets.first_plan(planner.carol))}>
-        "Start over"
-      </menus.MenuItem>
-      <menus.MenuItem on.click={planner.adopt(planner.carol, presets.flawless_plan(planner.carol))}>
+      <menus.MenuItem on.click={replacing.start_over()}>"Start over"</menus.MenuItem>
+      <menus.MenuItem on.click={replacing.give_up()}>
         "Give up, and show a flawless plan"
       </menus.MenuItem>
     </menus.Menu>
