@@ -20,6 +20,15 @@ test "another tab's change shows, and can't be undone from this one" {
   expect lineup(tab, "melody") == ["Bea"] and tab.is_disabled("Undo")
 }
 
+test "opening one carol's link in another tab leaves the others' undo alone" {
+  tab = open_tab("/")
+  tab.click("Remove Cleo from the melody")
+  _ = open_tab(link)
+  expect tab.is_enabled("Undo")
+  tab.click("Undo")
+  expect lineup(tab, "melody") == ["Bea", "Cleo", "Finn"]
+}
+
 test "a saved plan that's damaged gives way to the first plan" {
   tab = open_blank_tab()
   tab.store(:local, "plans", each(`{"codes":{"jingle":"AAAAAAAA-B-C-D-E-F"}}`, "nonsense"))
