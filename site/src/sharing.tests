@@ -1,5 +1,6 @@
+import random
 import test_tabs { open_blank_tab, open_tab }
-import ./page_helpers { lineup, route, total }
+import ./page_helpers { add_understudy, lineup, route, total }
 
 with test_tabs
 
@@ -27,6 +28,37 @@ test "opening one carol's link in another tab leaves the others' undo alone" {
   expect tab.is_enabled("Undo")
   tab.click("Undo")
   expect lineup(tab, "melody") == ["Bea", "Cleo", "Finn"]
+}
+
+// Each step adds the next of these to a melody, or takes the last one off again.
+const spare_singers = ["ada", "eli", "gus", "hugo"]
+
+test "each tab can undo just the changes that it has made since the other touched that carol" {
+  set_time_limit(120s)
+  var numbers = random.new(each(0..4))
+  tabs = [open_tab("/"), open_tab("/")]
+  carols = [("Jingle Bells gentle", 3), ("Deck the Halls tricky", 2)]
+
+  // These count the singers added to each carol, and each tab's steps back for each carol.
+  var added = [0, 0], steps_back = [[0, 0], [0, 0]]
+  for _ in 0..10 {
+    (who, which) = (numbers.below(2), numbers.below(2))
+    (tab, (label, listed_at_first)) = (tabs[who], carols[which])
+    tab.click(label)
+    expect lineup(tab, "melody").size == listed_at_first + added[which]
+    expect tab.is_enabled("Undo") == (steps_back[who][which] > 0)
+
+    change = if steps_back[who][which] > 0 and numbers.below(2) == 0 { -1 } else { 1 }
+    if change < 0 {
+      tab.click("Undo")
+    } else {
+      add_understudy(tab, "melody", spare_singers.get(added[which]) else continue)
+    }
+
+    added[which] += change
+    steps_back[who][which] += change
+    steps_back[1 - who][which] = 0
+  }
 }
 
 test "a saved plan that's damaged gives way to the first plan" {
