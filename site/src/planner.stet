@@ -21,10 +21,12 @@ pub live carol = Carol.from_name(@carol_name.value) else Carol.jingle
 // The door that's being looked at.
 pub var door: Door = 0
 
-// When another tab changes a plan, the histories are dropped, so that Undo can't erase its work.
-live saved = storage.slot("plans", SavedPlans {}, on.outside_change: @histories = no_histories())
+live saved = storage.slot("plans", SavedPlans {}, on.outside_change: drop_overtaken_histories())
 
-var histories = no_histories()
+var histories = Carol.all.map(_ => undo.History<Plan>.new())
+
+// The codes that this tab saved last, which are where its histories have got to.
+var own_codes = Map<Text, Text>()
 
 pub live plan = plan_for(@carol)
 pub live can_undo = @histories[Int(@carol)].can_undo()
@@ -33,7 +35,14 @@ pub live visits = visit.evening(@carol, @plan)
 pub live verdicts = @visits.map(verdict.judge)
 pub live pies = verdict.pies_for(@visits)
 
-fn no_histories() -> List<undo.History<Plan>> { Carol.all.map(_ => undo.History<Plan>.new()) }
+// Another tab's change to a plan ends its history here, so that Undo can't erase that tab's work.
+fn drop_overtaken_histories() {
+  for other in Carol.all {
+    if @saved.value.codes.get(other.name) != @own_codes.get(other.name) {
+      @histories[Int(other)].clear()
+    }
+  }
+}
 
 fn plan_for(wanted: Carol) -> Plan {
   plan_code.parse(@saved.value.codes.get(wanted.name) else "") else presets.first_plan(wanted)
@@ -81,6 +90,7 @@ pub fn redo_change() {
 }
 
 fn keep(next: Plan) {
-  name = Text(@carol.name)
-  @saved.change(it => it.codes[name] = plan_code.write(next))
+  (name, code) = (Text(@carol.name), plan_code.write(next))
+  @own_codes[name] = code
+  @saved.change(it => it.codes[name] = code)
 }

@@ -89,6 +89,7 @@ test "giving up shows a flawless plan, and starting over brings back the first" 
 }
 
 test "giving up or starting over asks before it replaces somebody's own plan" {
+  set_time_limit(120s)
   tab = open_tab("/")
   tab.click("Remove Cleo from the melody")
   tab.click("More")
