@@ -26,6 +26,11 @@ test "the score counts each door's hollow chords and pies" {
   expect total(tab) == "11 of 24 mince pies"
 }
 
+test "a last door where nobody sings isn't called a solo" {
+  tab = open_tab("/?carol=jingle&plan=ABCDEFGH-A-B-C-D-E")
+  expect tab.texts(css(".outcome small"))[7] == "silence"
+}
+
 test "choosing a door tells what happens there" {
   tab = open_tab("/")
   expect tab.is_visible("At Bea’s house, in G major")
