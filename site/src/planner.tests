@@ -28,6 +28,18 @@ fn cell(visit: Visit, part: Part) -> Text {
   singer.title
 }
 
+// What's said of a door's chords follows from the voices that are heard there.
+fn summary(visit: Visit) -> Text {
+  voices = Singer.all.count(singer => not visit.notes_of(singer).is_empty())
+  hollow = judge(visit).hollow_chords
+  if hollow > 0 { return "{hollow} hollow" }
+  match voices {
+    0 => "silence"
+    1 => "solo"
+    else => "full chords"
+  }
+}
+
 fn strained_notes(visit: Visit, part: Part) -> Int {
   singer = visit.cast.singer_of(part) else return 0
   visit.notes_of(singer).count(note => note.reach != :comfortable)
@@ -45,6 +57,7 @@ test "the score is that of the plan's evening" {
       == expected.sum(visit => strained_notes(visit, part))
   }
 
+  expect tab.texts(css(".outcome small")) == expected.map(summary)
   for at, found in expected.map(judge) {
     expect tab.count(css(".outcome:nth-child({at + 1}) .hollow")) == found.hollow_chords
     expect tab.count(css(".outcome:nth-child({at + 1}) .pie:not(.withheld)"))
