@@ -104,9 +104,11 @@ view Outcome(visit: Visit) {
         }
       }
     </span>
-    <small class.danger={@found.hollow_chords > 0}>
+    <small class.danger={@found.hollow_chords > 0 or @found.is_silent}>
       if @found.hollow_chords > 0 {
         "{@found.hollow_chords} hollow"
+      } else if @found.is_silent {
+        "silence"
       } else if visit.present.size == 1 {
         "solo"
       } else {
