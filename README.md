@@ -59,35 +59,39 @@ evening's, and these are claimed of those visits.
   high or too low, and is sung at that limit.
 
 **The verdict** ([verdict_rules.stet](site/src/rules/verdict_rules.stet),
-[verdict.stet](site/src/rules/verdict.stet)). A note counts just when somebody sings it as it's
-written. The lost notes and the hollow chords are counted from those, and each pie is earned just
-when the page's guide says. How many notes a strain covers, and which way, is only tested, and so
-is adding up the pies.
+[verdict.stet](site/src/rules/verdict.stet)). A note counts just when its part's singer sings it as
+it's written. The lost notes and the hollow chords are counted from those, and each pie is earned
+just when the page's guide says. How many notes a strain covers, and which way, is only tested, and
+so is adding up the pies.
 
 **Edits** ([plan.stet](site/src/rules/plan.stet)). Moving a house, or adding, moving or dropping an
-understudy, does that and leaves everyone else in their order. Choosing a lead makes them the lead.
-Where the old lead goes is only tested.
+understudy, does that and leaves everyone else in their order. A new lead trades places with the old
+one, in the parts that either of them led, and nobody else is moved.
 
-**Saved plans** ([app.stet](site/src/app.stet)). A whole plan replaces a carol's only after a yes, or
-after a check has found that nobody's own plan would be lost. That check is only tested.
+**Saved plans** ([plan_code.stet](site/src/rules/plan_code.stet), [app.stet](site/src/app.stet)).
+Every plan reads back from its code, which is what's saved and put in a link. A whole plan replaces
+a carol's only after a yes, or after a check has found that nobody's own plan would be lost. That
+check is only tested.
 
 **What goes into the sound** ([soundtrack.stet](site/src/sound/soundtrack.stet),
-[voice.stet](site/src/sound/voice.stet), [app.stet](site/src/app.stet)).
+[voice.stet](site/src/sound/voice.stet), [performance.stet](site/src/performance.stet),
+[app.stet](site/src/app.stet)).
 
 - Each singer who has a part is voiced once, from their own notes, and is handed to the mixer at a
   volume that isn't nothing. Nobody else is voiced.
 - A voice is made a note at a time, and no note's samples are laid over another's.
 - The speaker is only ever given a visit's soundtrack, and no other file may use Web Audio.
+- A performance plays the soundtrack of the door that it has just turned the page to.
 
 These proofs stop at the samples. They don't say what one note sounds like, that the mixer adds up
-correctly, that the soundtrack is that of the door on the screen, or that the speaker plays it.
+correctly, that the page stays at that door and plan while it's sung, or that the speaker plays it.
 
 ## What's only tested
 
 - **The sound itself.** Each singer is tried in each part of a full choir, and their voice is picked
   out of the mix. It has to be audible on both sides, in time, and one note at the right pitch. For
-  generated plans, the mix has to equal a plain sum of the voices. The vibrato and the cracks bend a
-  note's pitch, so the sound can stray beyond a singer's range. Nobody has judged it by ear.
+  generated plans, the mix has to equal a plain sum of the voices. The vibrato can take a voice
+  out of its range, by less than a quarter of a semitone. Nobody has judged it by ear.
 - **The speaker.** [speaker.py](site/test/speaker.py) records the built page through Chromium's Web
   Audio, on a clock of its own and with no real loudspeaker. Each door has to sound as the page
   reaches it, and keep time with it through random hold-ups. Nothing earlier may be left after a
@@ -96,7 +100,6 @@ correctly, that the soundtrack is that of the door on the screen, or that the sp
   read back for shuffled plans, and one whole evening's sound is compared sample by sample.
 - The tunes, their chords, the pitch of each written note, and the tables of keys and ranges.
 - The remarks and the hints. Each carol's flawless plan is tested to win all 24 pies.
-- That a plan's code reads back, which every edit relies on, since the page keeps plans as codes.
 - The rest of what the page draws, and its dragging, undo, saving and links.
 
 Checked as the page runs: a code from a link or from storage is refused unless it's a whole, valid

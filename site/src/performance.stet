@@ -47,6 +47,15 @@ task stop_at_any_change {
 action perform(chosen: Program, first: Door) {
   restart if running
 
+  // What's played is the sound that was just made, for the door that the page has just turned to.
+  claim before soundtrack.render(visit) {
+    last planner.look_at(door) returned _ and visit.door == door
+  }
+
+  claim before Speaker.play(sound) {
+    last soundtrack.render returned mixed and identical(mixed, sound)
+  }
+
   @program = chosen
   last = if chosen == :whole_evening { door_count - 1 } else { first }
   for door in first..=last {

@@ -44,7 +44,7 @@ fn Lineup.with_understudy(self, singer: Singer, rank: Size) -> Lineup {
 
 // Each of the two takes the other's place, wherever either is listed.
 fn Lineup.exchanging(self, a: Singer, b: Singer) -> Lineup {
-  claim result.lead() == exchanged(@lead(), a, b)
+  claim result.singers == @singers.map(singer => exchanged(singer, a, b))
 
   Lineup { singers: @singers.map(singer => exchanged(singer, a, b)) }
 }
@@ -87,6 +87,22 @@ spec fn others(plan: Plan, part: Part, singer: Singer) -> [Singer] {
   plan.lineup(part).singers.filter(other => other != singer)
 }
 
+spec fn has_traded_places(before: Plan, after: Plan, one: Singer, other: Singer) -> Bool {
+  every part: Part {
+    (was, now) = (before.lineup(part).singers, after.lineup(part).singers)
+    is_led_by_either = was[0] == one or was[0] == other
+    now.size == was.size and every at in 0..was.size {
+      if is_led_by_either and was[at] == one {
+        now[at] == other
+      } else if is_led_by_either and was[at] == other {
+        now[at] == one
+      } else {
+        now[at] == was[at]
+      }
+    }
+  }
+}
+
 pub fn Plan.apply(edit self, change: Change) {
   // A change does what was asked.
   claim match change {
@@ -113,6 +129,11 @@ pub fn Plan.apply(edit self, change: Change) {
       and every other: Part { other == part or @lineup(other) == (old self).lineup(other) }
   }
 
+  // A new lead and the old one trade places in the parts that either led. Nobody else is moved.
+  claim if change is :set_lead(part, singer) {
+    has_traded_places(old self, self, (old self).lineup(part).lead(), singer)
+  }
+
   match change {
     :move_house(host, door) => @route.move(host, door)
     :set_lead(part, singer) => @set_lead(part, singer)
@@ -125,6 +146,7 @@ pub fn Plan.apply(edit self, change: Change) {
 // If the new lead was understudying this part or leading another, the old lead takes that place.
 fn Plan.set_lead(edit self, part: Part, singer: Singer) {
   claim @lineup(part).lead() == singer
+  claim has_traded_places(old self, self, (old self).lineup(part).lead(), singer)
 
   previous = @lineup(part).lead()
   @lineups = @lineups.map(lineup => {

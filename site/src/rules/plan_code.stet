@@ -4,17 +4,64 @@ import ./choir { Singer }
 import ./plan { Lineup, Plan }
 import ./route { Route }
 
+// Every edit is kept as a code, so one that didn't read back would lose the plan.
+pub proof fn a_code_reads_back(plan: Plan) { claim parse(write(plan)) == some(plan) }
+
+spec fn initials_of(singers: [Singer]) -> [u8] { singers.map(singer => singer.title[0]) }
+
+spec fn is_code_of(code: Str, route: Route, lineups: [Lineup]) -> Bool {
+  code.bytes.parts('-') == [initials_of(route.hosts)] + lineups.map(it => initials_of(it.singers))
+}
+
 pub fn write(plan: Plan) -> Text {
-  groups = [plan.route.hosts] + plan.lineups.map(lineup => lineup.singers)
-  groups.map(singers => singers.map(singer => singer.title.first_bytes(1)).join("")).join("-")
+  claim is_code_of(result, plan.route, plan.lineups)
+
+  var code = write_singers(plan.route.hosts)
+  for at, lineup in plan.lineups {
+    invariant is_code_of(code, plan.route, plan.lineups[..at])
+
+    group = write_singers(lineup.singers)
+    proof parts_join(code.bytes, '-', group.bytes)
+    code.add("-{group}")
+  }
+
+  code
+}
+
+fn write_singers(singers: [Singer]) -> Text {
+  claim result.bytes == initials_of(singers) and not result.bytes.has('-')
+
+  var initials = ""
+  for singer in singers { initials.push(singer.title[0]) }
+  initials
 }
 
 // Returns none unless the code is that of a whole, valid plan.
 pub fn parse(code: Str) -> Plan? {
-  (hosts, rest) = code.cut('-')
-  route = try Route.through(try parse_singers(hosts))
+  claim every plan: Plan {
+    if is_code_of(code, plan.route, plan.lineups) { result == some(plan) }
+  }
+
+  groups = code.split('-').list()
+  prove every plan: Plan {
+    if is_code_of(code, plan.route, plan.lineups) {
+      groups.size == plan.lineups.size + 1 and groups[0].bytes == initials_of(plan.route.hosts)
+    }
+  }
+
+  route = try Route.through(try parse_singers(groups[0]))
   var lineups = List<Lineup>()
-  for group in (try rest).split('-') {
+  for at, group in groups[1..] {
+    invariant every plan: Plan {
+      if is_code_of(code, plan.route, plan.lineups) { lineups == plan.lineups[..at] }
+    }
+
+    prove every plan: Plan {
+      if is_code_of(code, plan.route, plan.lineups) {
+        group.bytes == initials_of(plan.lineups[at].singers)
+      }
+    }
+
     lineups.push(try Lineup.of_singers(try parse_singers(group)))
   }
 
@@ -22,6 +69,10 @@ pub fn parse(code: Str) -> Plan? {
 }
 
 fn parse_singers(initials: Str) -> List<Singer>? {
+  claim every singers: List<Singer> {
+    (result == some(singers)) == (initials.bytes == initials_of(singers))
+  }
+
   var singers = List<Singer>()
   for initial in initials.bytes {
     singers.push(try Singer.all.first_where(singer => singer.title[0] == initial))

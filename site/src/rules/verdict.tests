@@ -1,6 +1,6 @@
 import ./carols { Carol }
 import ./presets
-import ./helpers { plan_of }
+import ./helpers { plan_of, shuffled_plan }
 import ./visit { evening }
 
 // The fifth house is Bea's, with Bea, Finn, Gus and Hugo still out. In its key of G, "Jingle bells"
@@ -46,4 +46,16 @@ test "silence earns nothing, even at the last door" {
 test "each evening can be sung for all of its pies" {
   carol = each(Carol.all)
   expect pies_for(evening(carol, presets.flawless_plan(carol))) == 24
+}
+
+test "the strains count each note that comes out too high or too low" {
+  seed = each(0..60)
+  for visit in evening(Carol.all[seed % 3], shuffled_plan(seed)) {
+    for singer in Singer.all {
+      for beyond in [Reach.too_high, Reach.too_low] {
+        strains = judge(visit).strains.filter(it => it.singer == singer and it.reach == beyond)
+        expect strains.sum(it => it.notes) == visit.notes_of(singer).count(it => it.reach == beyond)
+      }
+    }
+  }
 }
