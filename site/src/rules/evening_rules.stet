@@ -142,6 +142,8 @@ proof fn one_more_part(plan: Plan, door: Door, part: Int, singer: Singer) {
   spec listed = plan.lineups[part].singers
   spec now = cast_at(plan, door).singers
   spec next = cast_at(plan, door + 1).singers
+
+  // At the next door, the part goes to the first listed singer who isn't taken.
   prove next[part] == listed.first_where(other => not is_taken(plan, door + 1, part, other))
   prove if now[part] == some(singer) and not is_taken(plan, door + 1, part, singer) {
     next[part] == some(singer)

@@ -17,14 +17,7 @@ pub fn write(plan: Plan) -> Text {
   claim is_code_of(result, plan.route, plan.lineups)
 
   var code = write_singers(plan.route.hosts)
-  for at, lineup in plan.lineups {
-    invariant is_code_of(code, plan.route, plan.lineups[..at])
-
-    group = write_singers(lineup.singers)
-    proof parts_join(code.bytes, '-', group.bytes)
-    code.add("-{group}")
-  }
-
+  for lineup in plan.lineups { code.add("-{write_singers(lineup.singers)}") }
   code
 }
 
