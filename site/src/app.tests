@@ -94,6 +94,12 @@ test "a house is dragged along the route, and takes its key with it" {
   expect row(tab, "melody")[3].starts_with("Bea")
 }
 
+test "a house that's pushed past the end of the route is the last stop" {
+  tab = open_tab("/")
+  shift(tab, "Bea’s house", 9)
+  expect route(tab) == "ADCFGEHB"
+}
+
 test "a move that's called off changes nothing" {
   tab = open_tab("/")
   tab.press_in("Move Bea’s house", "enter")

@@ -1,7 +1,6 @@
 // The houses, to drag into the order of the route.
 import extra/sortable { Sortable }
 import ../planner
-import ../rules/choir { Door }
 
 pub view RouteEditor() {
   <Sortable
@@ -11,9 +10,7 @@ pub view RouteEditor() {
     name={host => "{host.title}’s house"}
     label="Route"
     flow={:across}
-    on.move={
-      if Door.of(value.to.index) is some(door) { planner.change(:move_house(value.id, door)) }
-    }
+    on.move={planner.change(:move_house(value.id, value.to.index))}
   >
     view row(host) {
       <span class="house singer-{host.name}">
