@@ -19,6 +19,17 @@ It's written in Stet, whose pages are experimental. It has been tried only in Ch
     stet test --scripts    # runs the tests, which need Chromium and Python 3
     stet prove             # proves the claims
 
+## Questions for the owner
+
+Each of these is a way in which the page departs from a strict reading of the brief.
+
+1. **May the evening be rewound?** Choosing an earlier door while it's being sung goes back there,
+   so singers who had gone in are heard again. Choosing one could stop the singing instead.
+2. **May the street echo?** One note's echo runs on under the singer's next, starting about 17
+   decibels quieter. Without it, no voice would ever sound two notes at once, but it would be dry.
+3. **May a voice waver past its range?** The vibrato takes a singer's highest and lowest notes
+   beyond it, by less than a quarter of a semitone. It could be held within the range.
+
 ## Where the brief was silent
 
 - The parts matter in this order: melody, bass, alto, tenor, descant. Each has one singer, and
@@ -30,11 +41,11 @@ It's written in Stet, whose pages are experimental. It has been tried only in Ch
   sticks at their limit, and that note counts for neither the tune nor the chord.
 - A chord is hollow if its third is missing, or is all that's left of it. Passing notes and the
   last door's solo aren't judged for that.
-- Changing the plan or the carol stops the singing. Choosing a door skips to it, and an earlier one
-  is a replay, with whoever was out then. A sound that's cut off fades within a quarter of a second.
+- Changing the plan or the carol stops the singing. Choosing a door skips to it. A sound that's cut
+  off fades within a quarter of a second.
 - If the browser holds the sound up, as for a phone call, the evening goes on. The sound comes back
   where the picture has got to, or up to half a second behind it.
-- "Two notes at once" is about the singer. The street's echo of one note does run on into the next.
+- Each carol has its own undo, which lasts until a reload, or until another tab changes that plan.
 
 ## What's proved
 
@@ -90,8 +101,7 @@ correctly, that the page stays at that door and plan while it's sung, or that th
 
 - **The sound itself.** Each singer is tried in each part of a full choir, and their voice is picked
   out of the mix. It has to be audible on both sides, in time, and one note at the right pitch. For
-  generated plans, the mix has to equal a plain sum of the voices. The vibrato can take a voice
-  out of its range, by less than a quarter of a semitone. Nobody has judged it by ear.
+  generated plans, the mix has to equal a plain sum of the voices. Nobody has judged it by ear.
 - **The speaker.** [speaker.py](site/test/speaker.py) records the built page through Chromium's Web
   Audio, on a clock of its own and with no real loudspeaker. Each door has to sound as the page
   reaches it, and keep time with it through random hold-ups. Nothing earlier may be left after a
