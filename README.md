@@ -19,17 +19,6 @@ It's written in Stet, whose pages are experimental. It has been tried only in Ch
     stet test --scripts    # runs the tests, which need Chromium and Python 3
     stet prove             # proves the claims
 
-## Questions for the owner
-
-Each of these is a way in which the page departs from a strict reading of the brief.
-
-1. **May the evening be rewound?** Choosing an earlier door while it's being sung goes back there,
-   so singers who had gone in are heard again. Choosing one could stop the singing instead.
-2. **May the street echo?** One note's echo runs on under the singer's next, starting about 17
-   decibels quieter. Without it, no voice would ever sound two notes at once, but it would be dry.
-3. **May a voice waver past its range?** The vibrato takes a singer's highest and lowest notes
-   beyond it, by less than a quarter of a semitone. It could be held within the range.
-
 ## Where the brief was silent
 
 - The parts matter in this order: melody, bass, alto, tenor, descant. Each has one singer, and
@@ -37,12 +26,25 @@ Each of these is a way in which the page departs from a strict reading of the br
 - Leading a part counts as covering it. So an understudy will leave a lesser part, even their own,
   to take a more important one. That part then goes to its own understudies.
 - A singer sings at their own door, and then goes in. The last door is a solo.
-- Parts are sung at their written pitch, never an octave away. A singer who can't reach a note
-  sticks at their limit, and that note counts for neither the tune nor the chord.
+- Each singer who's listed for a part sings it as written, an octave down or an octave up, all
+  evening. Only the player changes that. It stays with the singer for as long as they're listed for
+  that part, and anyone who's new to a part starts as written.
+- An octave never changes who sings which part, or any other singer's notes.
+- A singer who can't reach a note at their octave sticks at their limit, and that note counts for
+  neither the tune nor the chord. If the door's whole line would fit at another octave, the remark
+  says which, the nearer if there are two.
 - A chord is hollow if its third is missing, or is all that's left of it. Passing notes and the
   last door's solo aren't judged for that.
-- Changing the plan or the carol stops the singing. Choosing a door skips to it. A sound that's cut
-  off fades within a quarter of a second.
+- A chord that isn't hollow is upside down if the bass part's note counts, and the lowest note that
+  counts has another name. Either fault costs the harmony pie, and hints count both.
+- Octaves are part of the plan, for undo, saving and links. A plan with no octaves opens, sounds
+  and scores as it did before there were any.
+- The sound never clips, at any octave.
+- An echo isn't a second note, though it runs on under the singer's next. Vibrato may waver past a
+  singer's range, by less than a quarter of a semitone.
+- Changing the plan or the carol stops the singing. Choosing a door skips to it, and an earlier door
+  is a replay, with those who were out then. A sound that's cut off fades within a quarter of a
+  second.
 - If the browser holds the sound up, as for a phone call, the evening goes on. The sound comes back
   where the picture has got to, or up to half a second behind it.
 - Each carol has its own undo, which lasts until a reload, or until another tab changes that plan.
