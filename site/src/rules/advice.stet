@@ -61,6 +61,7 @@ pub fn Advice.text(self) -> Text {
     :place_understudy(part, singer, rank) =>
       "Make {singer.title} the {ordinals[rank]} understudy for the {part.name}."
     :drop_understudy(part, singer) => "Take {singer.title} off the list for the {part.name}."
+    :set_octave(part, singer, octave) => "Have {singer.title} sing the {part.name} {octave.title}."
   }
 
   if @more_pies == 0 {

@@ -1,5 +1,6 @@
 import random
 import ./choir { Part, Singer }
+import ./music { Octave }
 import ./plan { Change, Lineup, Plan }
 import ./plan_code
 import ./route { Route }
@@ -22,8 +23,22 @@ pub fn shuffled_plan(seed: Int) -> Plan {
   for lead in leads[..Part.all.size] {
     var others = Singer.all.filter(singer => singer != lead)
     numbers.shuffle(edit others)
-    lineups.push(Lineup.of_singers([lead] + others[..numbers.below(4)]) else panic("no lineup"))
+    singers = [lead] + others[..numbers.below(4)]
+    octaves = singers.map(_ => Octave.as_written)
+    lineups.push(Lineup.of_singers(singers, octaves) else panic("no lineup"))
   }
 
   Plan.of_lineups(Route.through(hosts) else panic("no route"), lineups) else panic("no plan")
+}
+
+// The same, with each singer at any of the three octaves.
+pub fn shuffled_plan_with_octaves(seed: Int) -> Plan {
+  var numbers = random.new(seed), plan = shuffled_plan(seed)
+  for part in Part.all {
+    for singer in Singer.all {
+      plan.apply(:set_octave(part, singer, Octave.all[numbers.below(3)]))
+    }
+  }
+
+  plan
 }

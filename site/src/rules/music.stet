@@ -15,6 +15,13 @@ pub table Key | title: Str | semitones: Int | letters: Int | sharps: Int {
   b_flat      | "B♭"       | 10             | 6            | -2
 }
 
+// How far a singer moves the whole of a part from where it's written.
+pub table Octave | title: Str       | semitones: Int {
+  up             | "an octave up"   | 12
+  as_written     | "as written"     | 0
+  down           | "an octave down" | -12
+}
+
 // The notes of a chord, in semitones above C.
 pub table Chord | symbol: Str | root: Int | third: Int | fifth: Int {
   c             | "C"         | 0         | 4          | 7

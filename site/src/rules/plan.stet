@@ -1,17 +1,45 @@
-// What a person decides: the route, who leads each part, and who understudies it.
+// What a person decides: the route, who leads and understudies each part, and at which octave.
 import ./choir { Door, Part, Singer, part_count }
+import ./music { Octave }
 import ./route { Route }
 
-// A part's lead and then its understudies, in the order that they're asked.
-pub type Lineup { pub readonly singers: List<Singer> }
-  claim @singers.size >= 1
+// A part's lead and then its understudies, in the order that they're asked, and each one's octave.
+pub type Lineup { pub readonly singers: List<Singer>, pub readonly octaves: List<Octave> }
+  claim @singers.size >= 1 and @octaves.size == @singers.size
   claim every singer: Singer { @singers.count(other => other == singer) <= 1 }
 
-// Returns none if there's no lead, or if somebody is listed twice.
-pub fn Lineup.of_singers(singers: [Singer]) -> Lineup? {
-  if singers.is_empty() { return none }
+// Returns none if there's no lead, if somebody is listed twice, or unless each has one octave.
+pub fn Lineup.of_singers(singers: [Singer], octaves: [Octave]) -> Lineup? {
+  if singers.is_empty() or octaves.size != singers.size { return none }
   if Singer.all.any(singer => singers.count(other => other == singer) > 1) { return none }
-  Lineup { singers }
+  Lineup { singers, octaves }
+}
+
+// Somebody who isn't listed would start as written.
+pub fn Lineup.octave_of(self, singer: Singer) -> Octave {
+  claim every at, listed in @singers {
+    if listed == singer { result == @octaves[at] }
+  }
+
+  claim @singers.has(singer) or result == :as_written
+
+  at = @singers.find(singer) else return :as_written
+  @octaves[at]
+}
+
+// An octave goes with its singer, wherever they now come in the list.
+fn Lineup.relisting(self, singers: [Singer]) -> Lineup {
+  proved require singers.size >= 1
+  proved require every singer: Singer { singers.count(other => other == singer) <= 1 }
+
+  Lineup { singers, octaves: singers.map(singer => @octave_of(singer)) }
+}
+
+// Only somebody who's listed has an octave to change.
+fn Lineup.with_octave(self, singer: Singer, octave: Octave) -> Lineup {
+  var octaves = copy @octaves
+  if @singers.find(singer) is some(at) { octaves[at] = octave }
+  Lineup { singers: @singers, octaves }
 }
 
 pub fn Lineup.lead(self) -> Singer { @singers[0] }
@@ -22,7 +50,7 @@ fn Lineup.without(self, understudy: Singer) -> Lineup {
   claim result.lead() == @lead()
   claim result.understudies() == @understudies().filter(other => other != understudy)
 
-  Lineup { singers: [@lead()] + @singers[1..].filter(other => other != understudy) }
+  @relisting([@lead()] + @singers[1..].filter(other => other != understudy))
 }
 
 // A rank counts from 0, and one that's past the end means last.
@@ -39,14 +67,14 @@ fn Lineup.with_understudy(self, singer: Singer, rank: Size) -> Lineup {
   prove singers == [@lead()] + @without(singer).understudies()
   prove singers == @singers.filter(other => other != singer)
   singers.insert(min(rank + 1, singers.size), singer)
-  Lineup { singers }
+  @relisting(singers)
 }
 
 // Each of the two takes the other's place, wherever either is listed.
 fn Lineup.exchanging(self, a: Singer, b: Singer) -> Lineup {
   claim result.singers == @singers.map(singer => exchanged(singer, a, b))
 
-  Lineup { singers: @singers.map(singer => exchanged(singer, a, b)) }
+  @relisting(@singers.map(singer => exchanged(singer, a, b)))
 }
 
 fn exchanged(singer: Singer, a: Singer, b: Singer) -> Singer {
@@ -81,6 +109,7 @@ pub type Change =
   | set_lead(part: Part, singer: Singer)
   | place_understudy(part: Part, singer: Singer, rank: Size)
   | drop_understudy(part: Part, singer: Singer)
+  | set_octave(part: Part, singer: Singer, octave: Octave)
 
 // Everybody else who's listed for a part, in the order that they're asked.
 spec fn others(plan: Plan, part: Part, singer: Singer) -> [Singer] {
@@ -111,6 +140,23 @@ pub fn Plan.apply(edit self, change: Change) {
     :place_understudy(part, singer, rank) => singer == @lineup(part).lead()
       or @lineup(part).singers[min(rank + 1, @lineup(part).singers.size - 1)] == singer
     :drop_understudy(part, singer) => not @lineup(part).understudies().has(singer)
+    :set_octave(part, singer, octave) =>
+      not @lineup(part).singers.has(singer) or @lineup(part).octave_of(singer) == octave
+  }
+
+  // No other octave changes while its singer is listed, and anyone who's new starts as written.
+  claim every part: Part {
+    every singer: Singer {
+      (was, now) = ((old self).lineup(part), @lineup(part))
+      is_kept = was.singers.has(singer) and now.singers.has(singer)
+      change == :set_octave(part, singer, now.octave_of(singer))
+        or now.octave_of(singer) == if is_kept { was.octave_of(singer) } else { :as_written }
+    }
+  }
+
+  // An octave changes nobody's place in any list.
+  claim if change is :set_octave(_, _, _) {
+    every part: Part { @lineup(part).singers == (old self).lineup(part).singers }
   }
 
   // Only a move changes the route, and it changes no lineup.
@@ -140,6 +186,8 @@ pub fn Plan.apply(edit self, change: Change) {
     :place_understudy(part, singer, rank) =>
       @lineups[Int(part)] = @lineup(part).with_understudy(singer, rank)
     :drop_understudy(part, singer) => @lineups[Int(part)] = @lineup(part).without(singer)
+    :set_octave(part, singer, octave) =>
+      @lineups[Int(part)] = @lineup(part).with_octave(singer, octave)
   }
 }
 

@@ -1,4 +1,4 @@
-import ./helpers { plan_after, plan_of }
+import ./helpers { plan_after, plan_of, shuffled_plan_with_octaves }
 import ./plan_code
 
 fn after(change: Change) -> Text {
@@ -30,6 +30,41 @@ test "a lead can't be their own understudy, or be dropped" {
   expect after(:drop_understudy(:tenor, :finn)) == "ABCDEFGH-BCE-HG-DB-F-A"
 }
 
+fn after_all(code: Str, changes: [Change]) -> Text {
+  var plan = plan_of("ABCDEFGH-{code}")
+  for change in changes { plan.apply(change) }
+  plan_code.write(plan).replace("ABCDEFGH-", "")
+}
+
+test "an octave is set for one singer in one part, and only if they're listed" {
+  expect after(:set_octave(:melody, :bea, :down)) == "ABCDEFGH-BdCE-HG-DB-F-A"
+  expect after(:set_octave(:alto, :bea, :up)) == "ABCDEFGH-BCE-HG-DBu-F-A"
+  expect after_all("BCGd-H-D-F-A", [:set_octave(:melody, :gus, :as_written)]) == "BCG-H-D-F-A"
+  expect after_all("B-H-D-F-A", [:set_octave(:melody, :gus, :down), :set_lead(:melody, :gus)])
+    == "G-H-D-F-A"
+}
+
+test "an octave stays with its singer through reordering and changes of lead" {
+  expect after_all("BCuGdH-H-D-F-A", [:place_understudy(:melody, :gus, 0)]) == "BGdCuH-H-D-F-A"
+  expect after_all("BCuGdH-H-D-F-A", [:drop_understudy(:melody, :cleo)]) == "BGdH-H-D-F-A"
+  expect after_all("BCGdH-H-D-F-A", [:set_lead(:melody, :gus)]) == "GdCBH-H-D-F-A"
+  expect after_all("GdCBH-H-D-F-A", [:set_lead(:bass, :gus)]) == "HCBGd-G-D-F-A"
+}
+
+test "anyone who's new to a part, or comes back to it, starts as written" {
+  expect after_all("Bd-Hu-D-F-A", [:set_lead(:melody, :hugo)]) == "H-B-D-F-A"
+  expect after_all("Gd-H-D-F-A", [:set_lead(:melody, :bea), :set_lead(:melody, :gus)])
+    == "G-H-D-F-A"
+  expect after_all("BGd-H-D-F-A", [
+    :drop_understudy(:melody, :gus), :place_understudy(:melody, :gus, 0),
+  ]) == "BG-H-D-F-A"
+}
+
+test "a plan with many octaves reads back from its code" {
+  plan = shuffled_plan_with_octaves(each(0..100))
+  expect plan_code.parse(plan_code.write(plan)) == plan
+}
+
 test "a plan reads back from its code" (changes: List<Change>) {
   plan = plan_after(changes)
   expect plan_code.parse(plan_code.write(plan)) == plan
@@ -47,6 +82,13 @@ test "a code that breaks a rule is refused" {
     "ABCDEFGH-BCB-H-D-F-A",
     "ABCDEFGH-B-H-D-F-B",
     "ABCDEFGH-Bé-H-D-F-A",
+    "AdBCDEFGH-B-H-D-F-A",
+    "ABCDEFGH-dB-H-D-F-A",
+    "ABCDEFGH-Bdd-H-D-F-A",
+    "ABCDEFGH-Bdu-H-D-F-A",
+    "ABCDEFGH-BdBu-H-D-F-A",
+    "ABCDEFGH-Bx-H-D-F-A",
+    "ABCDEFGH-B-u-D-F-A",
   )
   expect plan_code.parse(code) is none
 }

@@ -1,6 +1,8 @@
 // A plan as a short code, for saving and for links. Each singer is an initial. The route comes
-// first and then each part's lineup, as in "ABCDEFGH-BC-HG-D-F-A".
+// first and then each part's lineup, as in "ABCDEFGH-BC-HGd-D-F-Au". There, a "d" follows
+// a singer who's an octave down, and a "u" one who's an octave up.
 import ./choir { Singer }
+import ./music { Octave }
 import ./plan { Lineup, Plan }
 import ./route { Route }
 
@@ -9,15 +11,27 @@ pub proof fn a_code_reads_back(plan: Plan) { claim parse(write(plan)) == some(pl
 
 spec fn initials_of(singers: [Singer]) -> [u8] { singers.map(singer => singer.title[0]) }
 
+table mark(octave: Octave) -> Str {
+  :up         => "u"
+  :as_written => ""
+  :down       => "d"
+}
+
+spec fn marked_initials(singers: [Singer], octaves: [Octave]) -> [u8] {
+  if singers.is_empty() or octaves.is_empty() { return [] }
+  [singers[0].title[0]] + mark(octaves[0]).bytes + marked_initials(singers[1..], octaves[1..])
+}
+
 spec fn is_code_of(code: Str, route: Route, lineups: [Lineup]) -> Bool {
-  code.bytes.parts('-') == [initials_of(route.hosts)] + lineups.map(it => initials_of(it.singers))
+  code.bytes.parts('-')
+    == [initials_of(route.hosts)] + lineups.map(it => marked_initials(it.singers, it.octaves))
 }
 
 pub fn write(plan: Plan) -> Text {
   claim is_code_of(result, plan.route, plan.lineups)
 
   var code = write_singers(plan.route.hosts)
-  for lineup in plan.lineups { code.add("-{write_singers(lineup.singers)}") }
+  for lineup in plan.lineups { code.add("-{write_lineup(lineup)}") }
   code
 }
 
@@ -27,6 +41,19 @@ fn write_singers(singers: [Singer]) -> Text {
   var initials = ""
   for singer in singers { initials.push(singer.title[0]) }
   initials
+}
+
+fn write_lineup(lineup: Lineup) -> Text {
+  claim result.bytes == marked_initials(lineup.singers, lineup.octaves)
+  claim not result.bytes.has('-')
+
+  var group = ""
+  for at, singer in lineup.singers {
+    group.push(singer.title[0])
+    group.add(mark(lineup.octaves[at]))
+  }
+
+  group
 }
 
 // Returns none unless the code is that of a whole, valid plan.
@@ -51,11 +78,11 @@ pub fn parse(code: Str) -> Plan? {
 
     prove every plan: Plan {
       if is_code_of(code, plan.route, plan.lineups) {
-        group.bytes == initials_of(plan.lineups[at].singers)
+        group.bytes == marked_initials(plan.lineups[at].singers, plan.lineups[at].octaves)
       }
     }
 
-    lineups.push(try Lineup.of_singers(try parse_singers(group)))
+    lineups.push(try parse_lineup(group))
   }
 
   Plan.of_lineups(route, lineups)
@@ -67,9 +94,31 @@ fn parse_singers(initials: Str) -> List<Singer>? {
   }
 
   var singers = List<Singer>()
-  for initial in initials.bytes {
-    singers.push(try Singer.all.first_where(singer => singer.title[0] == initial))
+  for initial in initials.bytes { singers.push(try parse_singer(initial)) }
+  singers
+}
+
+fn parse_singer(initial: u8) -> Singer? {
+  Singer.all.first_where(singer => singer.title[0] == initial)
+}
+
+fn parse_lineup(group: Str) -> Lineup? {
+  claim every lineup: Lineup {
+    if group.bytes == marked_initials(lineup.singers, lineup.octaves) { result == some(lineup) }
   }
 
-  singers
+  var singers = List<Singer>(), octaves = List<Octave>(), at = 0
+  while at < group.size {
+    singers.push(try parse_singer(group[at]))
+    octave: Octave = match group.bytes.get(at + 1) {
+      some('u') => :up
+      some('d') => :down
+      else => :as_written
+    }
+
+    octaves.push(octave)
+    at += 1 + mark(octave).size
+  }
+
+  Lineup.of_singers(singers, octaves)
 }
