@@ -98,6 +98,59 @@ pub proof fn each_house_has_its_key(carol: Carol, plan: Plan, door: Door) {
   claim visit.line() == carol.line_at(door)
 }
 
+// Each note is sung at just the octave that the plan has for that singer in that part, or else it's
+// marked as a strain and sung at their limit.
+pub proof fn each_note_has_its_octave(carol: Carol, plan: Plan, door: Door, part: Part, at: Int) {
+  require 0 <= at < carol.line_at(door).steps.size
+
+  spec visit = evening(carol, plan)[door]
+  spec lineup = plan.lineup(part)
+  spec written = carol.line_at(door).steps[at].notes[Int(part)].pitch_in(:c)
+    + carol.key_for(plan.route.hosts[door]).semitones
+  claim every rank, singer in lineup.singers {
+    if visit.cast.singer_of(part) == some(singer) {
+      note = visit.notes_of(singer)[at]
+      chosen = match lineup.octaves[rank] {
+        :up => written + 12
+        :as_written => written
+        :down => written - 12
+      }
+
+      if chosen > singer.highest {
+        note.reach == :too_high and note.pitch == singer.highest
+      } else if chosen < singer.lowest {
+        note.reach == :too_low and note.pitch == singer.lowest
+      } else {
+        note.reach == :comfortable and note.pitch == chosen
+      }
+    }
+  }
+}
+
+spec fn plan_after(plan: Plan, change: Change) -> Plan {
+  var changed = plan
+  changed.apply(change)
+  changed
+}
+
+// Changing an octave changes nobody's part, and no notes but that singer's in that part.
+pub proof fn an_octave_disturbs_nobody(
+  carol: Carol,
+  plan: Plan,
+  door: Door,
+  part: Part,
+  singer: Singer,
+  octave: Octave,
+  other: Singer,
+) {
+  spec before = evening(carol, plan)[door]
+  spec after = evening(carol, plan_after(plan, :set_octave(part, singer, octave)))[door]
+  claim after.cast == before.cast
+  claim if other != singer or before.cast.singer_of(part) != some(singer) {
+    after.notes_of(other) == before.notes_of(other)
+  }
+}
+
 // The rest of this file only serves the proofs above.
 
 // Gone home, or busy with one of the `parts` most important parts.

@@ -8,7 +8,7 @@ part verdict_rules
 // A note counts only if somebody has the part and can reach it.
 pub fn is_heard(visit: Visit, part: Part, step: Step) -> Bool {
   singer = visit.cast.singer_of(part) else return false
-  reach(singer, visit.written_pitch(part, step)) == :comfortable
+  reach(singer, visit.wanted_pitch(part, step)) == :comfortable
 }
 
 // Nobody expects a chord from the last singer, who's alone.
@@ -89,7 +89,7 @@ fn strains_in(visit: Visit, part: Part) -> List<Strain> {
   }
 
   singer = visit.cast.singer_of(part) else return []
-  reaches = visit.line().steps.map(step => reach(singer, visit.written_pitch(part, step)))
+  reaches = visit.line().steps.map(step => reach(singer, visit.wanted_pitch(part, step)))
   [Reach.too_high, Reach.too_low]
     .map(beyond => Strain { singer, part, reach: beyond, notes: reaches.count(it => it == beyond) })
     .filter(strain => strain.notes > 0)

@@ -1,6 +1,6 @@
 import ./carols { Carol }
 import ./presets
-import ./helpers { plan_of, shuffled_plan }
+import ./helpers { plan_of, shuffled_plan, shuffled_plan_with_octaves }
 import ./visit { evening }
 
 // The fifth house is Bea's, with Bea, Finn, Gus and Hugo still out. In its key of G, "Jingle bells"
@@ -50,7 +50,8 @@ test "each evening can be sung for all of its pies" {
 
 test "the strains count each note that comes out too high or too low" {
   seed = each(0..60)
-  for visit in evening(Carol.all[seed % 3], shuffled_plan(seed)) {
+  plan = each(shuffled_plan(seed), shuffled_plan_with_octaves(seed))
+  for visit in evening(Carol.all[seed % 3], plan) {
     for singer in Singer.all {
       for beyond in [Reach.too_high, Reach.too_low] {
         strains = judge(visit).strains.filter(it => it.singer == singer and it.reach == beyond)
@@ -58,4 +59,18 @@ test "the strains count each note that comes out too high or too low" {
       }
     }
   }
+}
+
+fn verdicts_in_deck(melody: Str) -> List<Verdict> {
+  evening(:deck, plan_of("ABCDEFGH-{melody}-H-D-F-A")).map(judge)
+}
+
+test "a moved note that's in reach counts for the tune and the chord" {
+  (written, gus_down) = (verdicts_in_deck("BCGH"), verdicts_in_deck("BCGdH"))
+  expect written.sum(found => found.pies()) == 7
+  expect gus_down.map(found => found.pies()) == [2, 2, 2, 1, 2, 2, 0, 1]
+  expect gus_down[5..].map(found => found.lost_notes) == [0, 5, 17]
+
+  both_down = verdicts_in_deck("BCGdHd")
+  expect both_down[7].lost_notes == 8 and both_down.sum(found => found.pies()) == 12
 }

@@ -2,13 +2,13 @@
 // these claims set it beside the notes that the sound is made from.
 part of verdict
 
-// Somebody sings a part's note, at the pitch that's written.
+// Somebody sings a part's note, in the house's key and at their own octave.
 spec fn rings_true(visit: Visit, part: Part, at: Int) -> Bool {
   require 0 <= at < visit.line().steps.size
 
   singer = visit.cast.singer_of(part) else return false
   note = visit.notes_of(singer).get(at) else return false
-  note.pitch == visit.written_pitch(part, visit.line().steps[at])
+  note.pitch == visit.wanted_pitch(part, visit.line().steps[at])
 }
 
 pub proof fn a_note_counts_if_it_rings_true(visit: Visit, part: Part, at: Int) {

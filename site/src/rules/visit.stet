@@ -2,8 +2,8 @@
 import ./carols { Carol }
 import ./casting { Cast, cast_at }
 import ./choir { Door, Part, Singer, door_count, part_count }
-import ./music { Key, Line, Step }
-import ./plan { Plan }
+import ./music { Key, Line, Octave, Step }
+import ./plan { Change, Plan }
 
 part evening_rules
 
@@ -14,7 +14,10 @@ pub type Visit {
   // Those who are still out, including the host.
   pub readonly present: List<Singer>,
   pub readonly cast: Cast,
+  // The octave that each part is sung at. A vacant part stays as it's written.
+  pub readonly octaves: List<Octave>,
 }
+  claim @octaves.size == part_count
   // The party is one smaller at each door, and nobody is in it twice.
   claim @present.size == door_count - @door and @present.has(@host)
   claim every singer: Singer { @present.count(other => other == singer) <= 1 }
@@ -27,9 +30,20 @@ pub fn Visit.new(carol: Carol, plan: Plan, door: Door) -> Visit {
   claim result.carol == carol and result.door == door
   claim result.host == plan.route.hosts[door] and result.present == plan.route.hosts[door..]
   claim result.cast == cast_at(plan, door)
+  claim every part: Part {
+    result.octave_of(part) == match result.cast.singer_of(part) {
+      some(singer) => plan.lineup(part).octave_of(singer)
+      none => :as_written
+    }
+  }
 
-  hosts = plan.route.hosts
-  Visit { carol, door, host: hosts[door], present: hosts[door..], cast: cast_at(plan, door) }
+  (hosts, cast) = (plan.route.hosts, cast_at(plan, door))
+  octaves = Part.all.map(part => {
+    singer = cast.singer_of(part) else return Octave.as_written
+    plan.lineup(part).octave_of(singer)
+  })
+
+  Visit { carol, door, host: hosts[door], present: hosts[door..], cast, octaves }
 }
 
 // The page draws and sings these visits, and no others.
@@ -53,6 +67,19 @@ pub fn Visit.written_pitch(self, part: Part, step: Step) -> Int {
   step.note_for(part).pitch_in(@key())
 }
 
+pub fn Visit.octave_of(self, part: Part) -> Octave { @octaves[Int(part)] }
+
+// The note that a part's singer tries for, which is the written one at their own octave.
+pub fn Visit.wanted_pitch(self, part: Part, step: Step) -> Int {
+  claim result - @written_pitch(part, step) == match @octaves[Int(part)] {
+    :up => 12
+    :as_written => 0
+    :down => -12
+  }
+
+  @written_pitch(part, step) + @octave_of(part).semitones
+}
+
 // Those who are present and have no part. They hold the lanterns.
 pub fn Visit.idle(self) -> List<Singer> {
   claim every singer: Singer {
@@ -74,16 +101,17 @@ pub fn reach(singer: Singer, pitch: Int) -> Reach {
   }
 }
 
-// Whether a singer would have every note of a part at this door, whoever is cast in it.
-pub fn Visit.suits(self, singer: Singer, part: Part) -> Bool {
+// Whether a singer would have every note of a part at this door and octave, whoever is cast in it.
+pub fn Visit.suits(self, singer: Singer, part: Part, octave: Octave) -> Bool {
   claim result == every step in @line().steps {
-    singer.lowest <= @written_pitch(part, step) <= singer.highest
+    singer.lowest <= @written_pitch(part, step) + octave.semitones <= singer.highest
   }
 
-  @line().steps.all(step => reach(singer, @written_pitch(part, step)) == :comfortable)
+  @line().steps
+    .all(step => reach(singer, @written_pitch(part, step) + octave.semitones) == :comfortable)
 }
 
-// A note as it comes out. A singer who can't reach the written pitch sticks at their own limit.
+// A note as it comes out. A singer who can't reach the wanted pitch sticks at their own limit.
 pub data Sung { start: Int, length: Int, syllable: Text, pitch: Int, reach: Reach }
 
 // All that a singer sings at this door. The sound is made from these notes alone.
@@ -98,14 +126,14 @@ pub fn Visit.notes_of(self, singer: Singer) -> List<Sung> {
   // No voice goes beyond its range.
   claim every note in result { singer.lowest <= note.pitch <= singer.highest }
 
-  // Whoever has a part sings all of it, and as it's written wherever they can.
+  // Whoever has a part sings all of it, and at their octave wherever they can.
   claim if @cast.part_of(singer) is some(part) {
     result.size == @line().steps.size and every at, step in @line().steps {
-      written = @written_pitch(part, step)
+      wanted = @wanted_pitch(part, step)
       result[at].start == step.start
         and result[at].length == step.length
         and result[at].syllable == step.syllable
-        and (result[at].pitch == written) == (singer.lowest <= written <= singer.highest)
+        and (result[at].pitch == wanted) == (singer.lowest <= wanted <= singer.highest)
     }
   } else {
     result.is_empty()
@@ -114,24 +142,24 @@ pub fn Visit.notes_of(self, singer: Singer) -> List<Sung> {
   // A note that's out of reach is marked as too high or too low, and is sung at the nearer limit.
   claim if @cast.part_of(singer) is some(part) {
     every at, step in @line().steps {
-      written = @written_pitch(part, step)
+      wanted = @wanted_pitch(part, step)
       match result[at].reach {
-        :comfortable => result[at].pitch == written
-        :too_high => written > singer.highest and result[at].pitch == singer.highest
-        :too_low => written < singer.lowest and result[at].pitch == singer.lowest
+        :comfortable => result[at].pitch == wanted
+        :too_high => wanted > singer.highest and result[at].pitch == singer.highest
+        :too_low => wanted < singer.lowest and result[at].pitch == singer.lowest
       }
     }
   }
 
   part = @cast.part_of(singer) else return []
   @line().steps.map(step => {
-    written = @written_pitch(part, step)
+    wanted = @wanted_pitch(part, step)
     Sung {
       start: step.start,
       length: step.length,
       syllable: step.syllable,
-      pitch: written.clamp(singer.lowest, singer.highest),
-      reach: reach(singer, written),
+      pitch: wanted.clamp(singer.lowest, singer.highest),
+      reach: reach(singer, wanted),
     }
   })
 }

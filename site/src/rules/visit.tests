@@ -1,5 +1,4 @@
-import ./helpers { plan_after, plan_of }
-import ./plan { Change }
+import ./helpers { plan_of }
 
 // The fifth house is Bea's, which asks for G. "Jingle bells" there is B B B, B B B, B D G A B.
 fn fifth_door(lineups: Str) -> Visit { Visit(:jingle, plan_of("ACDEBFGH-{lineups}"), 4) }
@@ -29,6 +28,27 @@ test "a singer with no part holds a lantern" {
 }
 
 test "the party shrinks by one at each door" (carol: Carol, changes: List<Change>) {
-  visits = evening(carol, plan_after(changes))
+  visits = evening(carol, helpers.plan_after(changes))
   expect visits.map(visit => visit.present.size) == [8, 7, 6, 5, 4, 3, 2, 1]
+}
+
+fn in_deck(lineups: Str, door: Door) -> Visit { Visit(:deck, plan_of("ABCDEFGH-{lineups}"), door) }
+
+test "a line moves twelve semitones, and the singer's range applies to the moved notes" {
+  expect in_deck("BCGH-H-D-F-A", 5).notes_of(:gus).count(note => note.reach == :too_high) == 17
+  fitting = in_deck("BCGdH-H-D-F-A", 5).notes_of(:gus)
+  expect fitting[0].pitch == 59 and fitting.all(note => note.reach == :comfortable)
+  cracked = in_deck("BCGdH-H-D-F-A", 6).notes_of(:gus).filter(note => note.reach != :comfortable)
+  expect cracked.map(note => (note.pitch, note.reach)) == List.filled(5, (62, Reach.too_high))
+  expect fifth_door("F-Bu-D-E-A").notes_of(:bea).map(note => note.pitch)
+    == [67, 67, 67, 64, 64, 64, 67, 67, 60, 60, 67]
+}
+
+test "an octave changes nobody's part, and nothing that its singer sings in another" {
+  door = each(0..door_count)
+  (before, after) = (in_deck("BCGdH-H-D-F-A", door), in_deck("BCGdHd-H-D-F-A", door))
+  expect after.cast == before.cast and after.cast == in_deck("BCGH-H-D-F-A", door).cast
+  for singer in Singer.all {
+    expect (after.notes_of(singer) == before.notes_of(singer)) == (singer != :hugo or door < 7)
+  }
 }

@@ -93,7 +93,7 @@ view Hint(children: view()) {
 view Candidate(singer: Singer, part: Part) {
   live suited = planner.visits
     .filter(visit => visit.present.has(singer))
-    .map(visit => visit.suits(singer, part))
+    .map(visit => visit.suits(singer, part, planner.plan.lineup(part).octave_of(singer)))
 
   <span class="candidate singer-{singer.name}" data-singer={singer.name}>
     <b>{singer.title}</b>
