@@ -27,6 +27,13 @@ pub fn complaints(visit: Visit) -> List<Remark> {
     })
   }
 
+  if found.upside_down_chords > 0 {
+    remarks.push(Remark {
+      merit: :harmony,
+      text: "{found.upside_down_chords.with_noun("chord was", "chords were")} upside down.",
+    })
+  }
+
   if not found.neglected.is_empty() {
     parts = in_words(found.neglected.map(part => Text(part.name)), "or")
     text = "Nobody sang the {parts}, while {names(visit.idle())} stood by with a lantern."

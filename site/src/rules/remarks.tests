@@ -34,3 +34,7 @@ test "a chain of handovers is told in order" {
   expect handovers(Visit(:deck, plan, 0), Visit(:deck, plan, 1))
     == ["Dot takes over the melody from Bea.", "Finn takes over the alto from Dot."]
 }
+
+test "the upside-down chords are counted" {
+  expect said_at("BACDEFGH-Gd-H-D-F-A", 0) == ["3 chords were upside down."]
+}

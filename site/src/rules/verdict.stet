@@ -1,7 +1,9 @@
 // What went wrong at a door, and how many mince pies the house hands out.
-import ./choir { Part, Singer, door_count }
+import ./carols { Carol }
+import ./choir { Door, Part, Singer, door_count }
 import ./music { Chord, Step }
-import ./visit { Reach, Visit, reach }
+import ./plan { Plan }
+import ./visit { Reach, Visit, evening, reach }
 
 part verdict_rules
 
@@ -42,6 +44,36 @@ pub fn is_hollow(visit: Visit, step: Step) -> Bool {
   not chord.is_filled_by(pitches)
 }
 
+// The lowest of the notes that count has another name than this part's.
+spec fn is_undercut(visit: Visit, step: Step, part: Part) -> Bool {
+  any lowest: Part {
+    pitch = visit.wanted_pitch(lowest, step)
+    is_heard(visit, lowest, step)
+      and pitch.floor_mod(12) != visit.wanted_pitch(part, step).floor_mod(12)
+      and every other: Part {
+        if is_heard(visit, other, step) { pitch <= visit.wanted_pitch(other, step) }
+      }
+  }
+}
+
+pub fn is_upside_down(visit: Visit, step: Step) -> Bool {
+  // Passing notes and the last solo aren't judged, and a hollow chord is only hollow.
+  claim if step.chord is none or visit.present.size == 1 or is_hollow(visit, step) {
+    not result
+  } else {
+    result == (is_heard(visit, :bass, step) and is_undercut(visit, step, :bass))
+  }
+
+  if expected_chord(visit, step) is none or not is_heard(visit, :bass, step) { return false }
+  bass = visit.wanted_pitch(:bass, step)
+  var lowest = bass
+  for part in Part.all {
+    if is_heard(visit, part, step) { lowest = min(lowest, visit.wanted_pitch(part, step)) }
+  }
+
+  lowest.floor_mod(12) != bass.floor_mod(12) and not is_hollow(visit, step)
+}
+
 // Some notes of a part that were beyond its singer, all in one direction.
 pub data Strain { singer: Singer, part: Part, reach: Reach, notes: Int }
 
@@ -49,6 +81,7 @@ pub data Verdict {
   // How many notes of the melody weren't heard.
   lost_notes: Int,
   hollow_chords: Int,
+  upside_down_chords: Int,
   strains: List<Strain>,
   // The vacant parts, if somebody stood by who might have sung one.
   neglected: List<Part>,
@@ -64,6 +97,7 @@ spec fn is_strained(visit: Visit, part: Part) -> Bool {
 pub fn judge(visit: Visit) -> Verdict {
   claim result.lost_notes == visit.line().steps.count(step => not is_heard(visit, :melody, step))
   claim result.hollow_chords == visit.line().steps.count(step => is_hollow(visit, step))
+  claim result.upside_down_chords == visit.line().steps.count(step => is_upside_down(visit, step))
   claim result.is_silent == every part: Part { visit.cast.singer_of(part) is none }
   claim result.strains.is_empty() == every part: Part { not is_strained(visit, part) }
   claim every part: Part {
@@ -76,6 +110,7 @@ pub fn judge(visit: Visit) -> Verdict {
   Verdict {
     lost_notes: steps.count(step => not is_heard(visit, :melody, step)),
     hollow_chords: steps.count(step => is_hollow(visit, step)),
+    upside_down_chords: steps.count(step => is_upside_down(visit, step)),
     strains: Part.all.flat_map(part => strains_in(visit, part)),
     neglected: if visit.idle().is_empty() { [] } else { vacant },
     is_silent: vacant.size == Part.all.size,
@@ -98,7 +133,7 @@ fn strains_in(visit: Visit, part: Part) -> List<Strain> {
 // A house has one mince pie to give for each of these.
 pub table Merit | title: Str | wanted: Str {
   tune          | "Tune"     | "every note of the melody is heard"
-  harmony       | "Harmony"  | "no chord is hollow, and nobody stands idle while a part is vacant"
+  harmony       | "Harmony"  | "no chord is hollow or upside down, and nobody stands idle while a part is vacant"
   ease          | "Ease"     | "somebody sings, and nobody strains for a note"
 }
 
@@ -107,11 +142,11 @@ pub const most_pies = door_count * Merit.all.size
 pub fn Verdict.earns(self, merit: Merit) -> Bool {
   match merit {
     :tune => @lost_notes == 0
-    :harmony => @hollow_chords == 0 and @neglected.is_empty()
+    :harmony => @hollow_chords == 0 and @upside_down_chords == 0 and @neglected.is_empty()
     :ease => @strains.is_empty() and not @is_silent
   }
 }
 
 pub fn Verdict.pies(self) -> Int { Merit.all.count(merit => @earns(merit)) }
 
-pub fn pies_for(evening: [Visit]) -> Int { evening.sum(visit => judge(visit).pies()) }
+pub fn pies_for(visits: [Visit]) -> Int { visits.sum(visit => judge(visit).pies()) }

@@ -25,14 +25,27 @@ pub proof fn the_tune_is_judged_fairly(visit: Visit) {
 
 pub proof fn the_harmony_is_judged_fairly(visit: Visit) {
   spec steps = visit.line().steps
-  spec has_full_chords = every step in steps { not is_hollow(visit, step) }
+  spec has_good_chords = every step in steps {
+    not is_hollow(visit, step) and not is_upside_down(visit, step)
+  }
+
   spec has_vacancy = any part: Part { visit.cast.singer_of(part) is none }
   spec is_neglectful = has_vacancy and not visit.idle().is_empty()
-  claim judge(visit).earns(:harmony) == (has_full_chords and not is_neglectful)
+  claim judge(visit).earns(:harmony) == (has_good_chords and not is_neglectful)
 
   spec found = judge(visit)
   prove found.neglected.is_empty() != is_neglectful
   count_range(steps, step => is_hollow(visit, step))
+  count_range(steps, step => is_upside_down(visit, step))
+}
+
+// A plan that has no octaves never loses a pie to the rule that came with them.
+pub proof fn only_octaves_turn_a_chord_over(carol: Carol, plan: Plan, door: Door) {
+  spec has_no_octaves = every lineup in plan.lineups {
+    every octave in lineup.octaves { octave == :as_written }
+  }
+
+  claim if has_no_octaves { judge(evening(carol, plan)[door]).upside_down_chords == 0 }
 }
 
 pub proof fn ease_is_judged_fairly(visit: Visit) {
