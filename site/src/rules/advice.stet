@@ -1,6 +1,7 @@
 // Finds the one change that would help a plan most.
 import ./carols { Carol }
 import ./choir { Part, Singer, door_count }
+import ./music { Octave }
 import ./plan { Change, Plan }
 import ./verdict { Verdict, judge }
 import ./visit { evening }
@@ -31,6 +32,7 @@ fn measure(carol: Carol, plan: Plan) -> (Int, Int) {
 fn count_faults(found: Verdict) -> Int {
   found.lost_notes
     + found.hollow_chords
+    + found.upside_down_chords
     + found.neglected.size
     + found.strains.sum(strain => strain.notes)
 }
@@ -44,6 +46,16 @@ fn every_change(plan: Plan) -> List<Change> {
       changes.push(:set_lead(part, singer))
       if listed.has(singer) { changes.push(:drop_understudy(part, singer)) }
       for rank in 0..listed.size { changes.push(:place_understudy(part, singer, rank)) }
+    }
+  }
+
+  // These come last, so that an octave is advised only if it does better than anything else.
+  for part in Part.all {
+    lineup = plan.lineup(part)
+    for singer in lineup.singers {
+      for octave in Octave.all {
+        if octave != lineup.octave_of(singer) { changes.push(:set_octave(part, singer, octave)) }
+      }
     }
   }
 

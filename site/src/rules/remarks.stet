@@ -1,6 +1,6 @@
 // A door's verdict in words.
 import ./choir { Part, Singer }
-import ./music { pitch_name }
+import ./music { Octave, pitch_name }
 import ./verdict { Merit, Strain, judge }
 import ./visit { Visit }
 
@@ -40,7 +40,10 @@ pub fn complaints(visit: Visit) -> List<Remark> {
     remarks.push(Remark { merit: :harmony, text })
   }
 
-  for strain in found.strains { remarks.push(Remark { merit: :ease, text: attempt(strain) }) }
+  for strain in found.strains {
+    remarks.push(Remark { merit: :ease, text: attempt(visit, strain) })
+  }
+
   remarks
 }
 
@@ -52,7 +55,7 @@ fn lost_tune(visit: Visit, lost: Int) -> Text {
   "The tune vanished for {lost} of its {visit.line().steps.size} notes."
 }
 
-fn attempt(strain: Strain) -> Text {
+fn attempt(visit: Visit, strain: Strain) -> Text {
   singer = strain.singer
   notes = strain.notes.with_noun("note", "notes")
   outcome = if strain.reach == :too_high {
@@ -61,7 +64,24 @@ fn attempt(strain: Strain) -> Text {
     "croaked on {notes} below {pitch_name(singer.lowest)}"
   }
 
-  "{singer.title}, a {singer.voice}, attempted the {strain.part.name} line and {outcome}."
+  told = "{singer.title}, a {singer.voice}, attempted the {strain.part.name} line and {outcome}."
+  better = nearest_fit(visit, singer, strain.part) else return told
+  "{told} The line would fit {better.title}."
+}
+
+// Of the octaves at which a singer would have the whole line, the nearest to the one that's sung.
+fn nearest_fit(visit: Visit, singer: Singer, part: Part) -> Octave? {
+  spec now = visit.octave_of(part).semitones
+  claim if result is some(found) { visit.suits(singer, part, found) }
+  claim every octave: Octave {
+    if visit.suits(singer, part, octave) {
+      result is some(found) and (found.semitones - now).abs() <= (octave.semitones - now).abs()
+    }
+  }
+
+  Octave.all
+    .filter(octave => visit.suits(singer, part, octave))
+    .min_by(octave => (octave.semitones - visit.octave_of(part).semitones).abs())
 }
 
 // Says who has taken up a part since the door before.

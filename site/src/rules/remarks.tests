@@ -12,7 +12,7 @@ test "each kind of fault is put into words" {
     "The tune vanished. Everyone who’s listed for the melody has gone home.",
     "10 chords went hollow.",
     "Nobody sang the melody, alto or tenor, while Finn and Gus stood by with a lantern.",
-    "Bea, a soprano, attempted the bass line and croaked on 11 notes below C4.",
+    "Bea, a soprano, attempted the bass line and croaked on 11 notes below C4. The line would fit an octave up.",
     "Hugo, a bass, attempted the descant line and cracked on 11 notes above G3.",
   ]
   expect said_at("ACDEBFGH-F-H-B-G-A", 4)[0] == "The tune vanished for 10 of its 11 notes."
@@ -37,4 +37,29 @@ test "a chain of handovers is told in order" {
 
 test "the upside-down chords are counted" {
   expect said_at("BACDEFGH-Gd-H-D-F-A", 0) == ["3 chords were upside down."]
+}
+
+fn said_of(singer: Singer, carol: Carol, code: Str, door: Door) -> List<Text> {
+  complaints(Visit(carol, plan_of(code), door))
+    .map(remark => remark.text)
+    .filter(text => text.starts_with(singer.title))
+}
+
+test "a strain's remark offers an octave only if the whole line would fit there" {
+  attempted = "Gus, a baritone, attempted the melody line and cracked on 17 notes above D4."
+  expect said_of(:gus, :deck, "ABCDEFGH-BCGH-H-D-F-A", 5)
+    == ["{attempted} The line would fit an octave down."]
+  expect said_of(:gus, :deck, "ABCDEFGH-BCGH-H-D-F-A", 6) == [attempted]
+}
+
+test "of two octaves that would fit, the remark offers the nearer" {
+  // In A, the tenor's first line goes from A3 to C♯4, and Gus has it there or an octave down.
+  visit = Visit(:jingle, plan_of("GABCDEFH-B-H-D-Gu-A"), 0)
+  expect visit.suits(:gus, :tenor, :down) and visit.suits(:gus, :tenor, :as_written)
+  expect said_of(:gus, :jingle, "GABCDEFH-B-H-D-Gu-A", 0)[0].ends_with("would fit as written.")
+
+  // In G it goes from G3 to B3, and Dot has it there or an octave up.
+  other = Visit(:jingle, plan_of("BACDEFGH-B-H-C-Dd-A"), 0)
+  expect other.suits(:dot, :tenor, :up) and other.suits(:dot, :tenor, :as_written)
+  expect said_of(:dot, :jingle, "BACDEFGH-B-H-C-Dd-A", 0)[0].ends_with("would fit as written.")
 }
