@@ -214,6 +214,10 @@ test "nothing that's done at random breaks the page" {
 test "where no single change helps, the hint gives away part of a flawless plan" {
   tab = open_tab("/?carol=jingle&plan=ADCFHGEB-BCF-G-DE-FH-ACH")
   tab.click("Hint")
+  expect tab.is_visible("Have Cleo sing the descant an octave down. That wins 2 more pies.")
+  tab.click("Do it")
+  expect tab.has_text(css(".hint"), "Make Cleo’s house the fifth stop.")
+  tab.click("Do it")
   expect tab.has_text(css(".hint"), "the last three home are Ada, Eli and Cleo.")
 }
 

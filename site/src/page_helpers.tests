@@ -13,7 +13,7 @@ pub fn route(tab: BrowserTab) -> Text {
 
 // A part's lead, and then its understudies.
 pub fn lineup(tab: BrowserTab, part: Str) -> List<Text> {
-  tab.texts(css("[data-part={part}] .lead, [data-part={part}] .understudies b"))
+  tab.texts(css("[data-part={part}] .lead, [data-part={part}] .understudies .name"))
 }
 
 pub fn add_understudy(tab: BrowserTab, part: Str, singer: Str) {
@@ -34,4 +34,25 @@ pub fn shift(tab: BrowserTab, name: Str, places: Int) {
   }
 
   tab.press("enter")
+}
+
+fn octave_button(part: Str, singer: Str) -> Text {
+  "[aria-label^='{singer}’s octave in the {part}']"
+}
+
+pub fn open_octaves(tab: BrowserTab, part: Str, singer: Str) {
+  tab.click(css(octave_button(part, singer)))
+}
+
+pub fn choose_octave(tab: BrowserTab, part: Str, singer: Str, octave: Str) {
+  open_octaves(tab, part, singer)
+  tab.click(css("[data-octave={octave}]"))
+}
+
+// A lineup, with the octave that each singer's button names.
+pub fn octaves(tab: BrowserTab, part: Str) -> List<Text> {
+  lineup(tab, part).map(singer => {
+    label = tab.name_of(css(octave_button(part, singer)))
+    "{singer}{label.cut(':').1 else panic("no octave in {label}")}"
+  })
 }

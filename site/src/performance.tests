@@ -1,5 +1,5 @@
 import test_tabs { BrowserTab, css, open_tab, wait }
-import ./page_helpers { look_at_door, shift }
+import ./page_helpers { choose_octave, look_at_door, shift }
 import ./rules/presets
 import ./sound/listening { peak, strength_of }
 import ./sound/soundtrack { Stereo }
@@ -90,13 +90,18 @@ test "the singing stops when it's told to, or when the plan or the carol changes
   expect Speaker.play.calls.size == 1 and caption(tab).starts_with("Drag the houses")
 }
 
-test "the singing stops when the plan is changed by an undo, a move or another tab" {
+test "the singing stops when the plan is changed by an undo, a move, an octave or another tab" {
   set_time_limit(120s)
   (tab, other) = (open_tab("/"), open_tab("/"))
   tab.click("Remove Cleo from the melody")
   tab.click("Sing the evening")
   wait(3s)
-  each(tab.click("Undo"), shift(tab, "Bea’s house", 1), other.click("Remove Finn from the melody"))
+  each(
+    tab.click("Undo"),
+    shift(tab, "Bea’s house", 1),
+    choose_octave(tab, "melody", "Finn", "down"),
+    other.click("Remove Finn from the melody"),
+  )
   expect Speaker.hush.calls.size == 1 and tab.is_visible("Sing the evening")
   wait(20s)
   expect Speaker.play.calls.size == 1

@@ -1,6 +1,6 @@
 import random
 import test_tabs { open_blank_tab, open_tab }
-import ./page_helpers { add_understudy, lineup, route, total }
+import ./page_helpers { add_understudy, choose_octave, lineup, octaves, route, total }
 
 with test_tabs
 
@@ -137,4 +137,41 @@ test "a link asks before it replaces somebody's own plan" {
 test "a broken link says so, and changes nothing" {
   tab = open_tab(each("/?carol=deck&plan=BFHGADEC-C", "/?plan=BFHGADEC-C-HG-DE-FE-A"))
   expect tab.is_visible("That link doesn’t hold a whole plan.") and route(tab) == "BADCFGEH"
+}
+
+test "a hint's octave outlasts a reload, and goes with a link to another browser" {
+  set_time_limit(120s)
+  tab = open_tab("/?carol=jingle&plan=FAGHDECB-B-GH-EC-D-AC")
+  expect total(tab) == "22 of 24 mince pies"
+  tab.click("Hint")
+  expect tab.is_visible("Have Cleo sing the descant an octave down. That wins 1 more pie.")
+  tab.click("Do it")
+  tab.reload()
+  tab.click("More")
+  tab.click("Copy a link to this plan")
+  query = (tab.copied() else "").cut('?').1 else panic("no link")
+  for shown in [tab, open_tab("/?{query}", browser: "phone")] {
+    expect octaves(shown, "descant") == ["Ada as written", "Cleo an octave down"]
+    expect total(shown) == "23 of 24 mince pies"
+  }
+}
+
+test "a plan that differs only in an octave is somebody's own, until that's undone" {
+  tab = open_tab("/")
+  choose_octave(tab, "melody", "Bea", "as_written")
+  expect tab.is_disabled("Undo")
+  choose_octave(tab, "melody", "Finn", "down")
+  is_undone = each(false, true)
+  if is_undone { tab.click("Undo") }
+  tab.click("More")
+  tab.click("Start over")
+  expect tab.is_visible("It will replace your own plan for Jingle Bells.") != is_undone
+}
+
+test "a plan that was saved before there were octaves opens as written" {
+  tab = open_blank_tab()
+  tab.store(:local, "plans", `{"codes":{"jingle":"FAGHDECB-B-GH-EC-D-AC"}}`)
+  tab.visit("/")
+  expect total(tab) == "22 of 24 mince pies"
+  expect octaves(tab, "descant") == ["Ada as written", "Cleo as written"]
 }

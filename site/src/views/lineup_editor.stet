@@ -1,23 +1,25 @@
-// A part's lead and its understudies.
+// A part's lead and its understudies, and the octave that each sings it at.
 import icons { Icon }
 import extra/sortable { Sortable }
 import widgets/menus
 import ../planner
 import ../rules/choir { Part, Singer }
+import ../rules/music { Octave }
 
 pub view LineupEditor(part: Part) {
   live lineup = planner.plan.lineup(part)
 
   <div class="lineup" role="group" aria-label={part.title}>
     <h2>{part.title}</h2>
-    <div class="singers">
+    <span class="leader">
       <LeadChoice part={part} lead={@lineup.lead()}/>
-      if @lineup.singers.size > 1 {
-        <span class="then">"then"</span>
-        <Understudies part={part} singers={@lineup.understudies()}/>
-      }
-      <UnderstudyChoice part={part} listed={@lineup.singers}/>
-    </div>
+      <OctaveChoice part={part} singer={@lineup.lead()}/>
+    </span>
+    if @lineup.singers.size > 1 {
+      <span class="then">"then"</span>
+      <Understudies part={part} singers={@lineup.understudies()}/>
+    }
+    <UnderstudyChoice part={part} listed={@lineup.singers}/>
   </div>
 }
 
@@ -44,7 +46,8 @@ view Understudies(part: Part, singers: List<Singer>) {
     on.move={planner.change(:place_understudy(part, value.id, value.to.index))}
   >
     view row(singer) {
-      <b class="singer-{singer.name}">{singer.title}</b>
+      <b class="name singer-{singer.name}">{singer.title}</b>
+      <OctaveChoice part={part} singer={singer}/>
       <button
         class="plain drop"
         aria-label="Remove {singer.title} from the {part.name}"
@@ -82,6 +85,38 @@ view UnderstudyChoice(part: Part, listed: List<Singer>) {
   </menus.Menu>
 }
 
+view OctaveChoice(part: Part, singer: Singer) {
+  live chosen = planner.plan.lineup(part).octave_of(singer)
+
+  <menus.Select
+    class="plain octave"
+    class.moved={@chosen != :as_written}
+    aria-label="{singer.title}’s octave in the {part.name}: {@chosen.title}"
+    data-tip="Sings it {@chosen.title}"
+  >
+    view label() {
+      match @chosen {
+        :up => <Icon name={icons.arrow_up}/>
+        :as_written => <Icon name={icons.chevrons_up_down}/>
+        :down => <Icon name={icons.arrow_down}/>
+      }
+      if @chosen != :as_written { "8" }
+    }
+    <Hint>"How does {singer.title} sing the {part.name}?"</Hint>
+    for octave in Octave.all {
+      <menus.Option
+        selected={octave == @chosen}
+        on.click={planner.change(:set_octave(part, singer, octave))}
+      >
+        <span class="setting" data-octave={octave.name}>
+          <span>"{octave.title} "</span>
+          <Fit singer={singer} part={part} octave={octave}/>
+        </span>
+      </menus.Option>
+    }
+  </menus.Select>
+}
+
 view Hint(children: view()) {
   <p class="hint" role="presentation">
     <b>children()</b>
@@ -89,27 +124,37 @@ view Hint(children: view()) {
   </p>
 }
 
-// A singer, and how they would manage this part at each door.
+// A singer, and how they would manage this part at the octave that they have in it.
 view Candidate(singer: Singer, part: Part) {
-  live suited = planner.visits
-    .filter(visit => visit.present.has(singer))
-    .map(visit => visit.suits(singer, part, planner.plan.lineup(part).octave_of(singer)))
+  live octave = planner.plan.lineup(part).octave_of(singer)
 
   <span class="candidate singer-{singer.name}" data-singer={singer.name}>
     <b>{singer.title}</b>
-    <small>" {singer.voice} "</small>
-    <span
-      class="fit"
-      role="img"
-      aria-label="in range at {@suited.count(it => it)} of {@suited.size.with_noun("door", "doors")}"
-    >
-      for door in 0..planner.visits.size {
-        match @suited.get(door) {
-          some(true) => <i class="suits">"✓"</i>
-          some(false) => <i class="strains">"✕"</i>
-          none => <i>"·"</i>
-        }
+    <small>
+      " {singer.voice} "
+      if @octave != :as_written { <em>"{@octave.title} "</em> }
+    </small>
+    <Fit singer={singer} part={part} octave={@octave}/>
+  </span>
+}
+
+// A mark for each door, which says whether the singer would have its whole line in range.
+view Fit(singer: Singer, part: Part, octave: Octave) {
+  live suited = planner.visits
+    .filter(visit => visit.present.has(singer))
+    .map(visit => visit.suits(singer, part, octave))
+
+  <span
+    class="fit"
+    role="img"
+    aria-label="in range at {@suited.count(it => it)} of {@suited.size.with_noun("door", "doors")}"
+  >
+    for door in 0..planner.visits.size {
+      match @suited.get(door) {
+        some(true) => <i class="suits">"✓"</i>
+        some(false) => <i class="strains">"✕"</i>
+        none => <i>"·"</i>
       }
-    </span>
+    }
   </span>
 }

@@ -4,7 +4,7 @@
 .slot { position: relative; display: grid; min-width: 0; padding: .25rem; cursor: pointer; }
 .slot.current { background: var(--spotlight); }
 
-.voice, .vacant { min-height: 2.9rem; margin: 0; border-radius: .45rem; }
+.voice, .vacant { min-height: 3.2rem; margin: 0; border-radius: .45rem; }
 .voice {
   display: grid;
   align-content: space-between;

@@ -1,0 +1,96 @@
+import test_tabs { BrowserTab, css, open_blank_tab, open_tab }
+import ../page_helpers {
+  add_understudy, choose_lead, choose_octave, lineup, octaves, open_octaves, shift, total,
+}
+
+with test_tabs
+
+fn link(melody: Str) -> Text { "/?carol=deck&plan=ABCDEFGH-{melody}-H-D-F-A" }
+
+fn marks(tab: BrowserTab, choice: Str) -> Text { tab.texts(css("[{choice}] i")).join("") }
+
+test "an octave is chosen for a lead or an understudy, and shows in the lineup" {
+  tab = open_tab(link("BCGH"))
+  expect total(tab) == "7 of 24 mince pies" and tab.count(css(".octave.moved")) == 0
+  choose_octave(tab, "melody", "Gus", "down")
+  expect total(tab) == "12 of 24 mince pies"
+  choose_octave(tab, "melody", "Bea", "up")
+  expect octaves(tab, "melody")
+    == ["Bea an octave up", "Cleo as written", "Gus an octave down", "Hugo as written"]
+  expect tab.texts(css("[data-part=melody] .octave")) == ["8", "", "8", ""]
+}
+
+test "an octave is chosen by the keyboard, which keeps its place and moves nobody" {
+  tab = open_tab(link("BCGH"))
+  tab.press_in("Gus’s octave in the melody: as written", "enter")
+  tab.press("down")
+  tab.press("enter")
+  expect tab.is_focused("Gus’s octave in the melody: an octave down")
+  expect lineup(tab, "melody") == ["Bea", "Cleo", "Gus", "Hugo"]
+}
+
+test "an octave is chosen by touch" {
+  tab = open_blank_tab()
+  tab.add_touch_screen()
+  tab.resize(360, 800)
+  tab.visit(link("BCGH"))
+  tab.tap("Gus’s octave in the melody: as written")
+  expect not tab.overflows_horizontally(css(".floating-panel"))
+  tab.tap(css("[data-octave=down]"))
+  expect total(tab) == "12 of 24 mince pies"
+}
+
+test "each of the three octaves has its range marks" {
+  tab = open_tab(link("BCGH"))
+  open_octaves(tab, "melody", "Gus")
+  expect Octave.all.map(octave => marks(tab, "data-octave={octave.name}"))
+    == ["✕✕✕✕✕✕✕·", "✕✕✕✕✕✕✕·", "✕✓✓✓✓✓✕·"]
+}
+
+test "the singers' menus mark each one's range at their own octave in that part" {
+  tab = open_tab(link("BCGd"))
+  tab.click("Melody lead: Bea")
+  expect marks(tab, "data-singer=gus") == "✕✓✓✓✓✓✕·"
+    and marks(tab, "data-singer=cleo") == "✓✓✓·····"
+  expect tab.texts(css(".candidate em")) == ["an octave down"]
+  tab.press("escape")
+  tab.click("Add an understudy for the tenor")
+  expect marks(tab, "data-singer=gus") == "✕✓✓✓✓✓✓·" and tab.count(css(".candidate em")) == 0
+}
+
+test "an octave follows its singer for as long as they're listed, and comes back with an undo" {
+  set_time_limit(120s)
+  tab = open_tab(link("BCGdH"))
+  choose_lead(tab, "melody", "gus")
+  expect octaves(tab, "melody")
+    == ["Gus an octave down", "Cleo as written", "Bea as written", "Hugo as written"]
+  choose_lead(tab, "bass", "gus")
+  expect octaves(tab, "bass") == ["Gus as written"]
+  expect octaves(tab, "melody")
+    == ["Hugo as written", "Cleo as written", "Bea as written", "Gus an octave down"]
+  tab.click("Remove Gus from the melody")
+  add_understudy(tab, "melody", "gus")
+  expect octaves(tab, "melody")[3] == "Gus as written"
+  tab.click("Undo")
+  tab.click("Undo")
+  expect octaves(tab, "melody")[3] == "Gus an octave down"
+  shift(tab, "Gus as melody understudy", -2)
+  expect octaves(tab, "melody")[1] == "Gus an octave down"
+}
+
+test "an understudy is dragged into order, and takes their octave along" {
+  tab = open_tab(link("BCGdH"))
+  tab.resize(1280, 900)
+  (from, to, expected) =
+    each(("Gus", "Cleo", "Bea Gus Cleo Hugo"), ("Cleo", "Hugo", "Bea Gus Hugo Cleo"))
+  tab.drag("Move {from} as melody understudy", "Move {to} as melody understudy")
+  expect lineup(tab, "melody").join(" ") == expected
+  expect octaves(tab, "melody")[1] == "Gus an octave down"
+}
+
+test "three understudies make a row no taller than one with none" {
+  tab = open_tab(link("BCGdHd"))
+  tab.resize(each(800, 1000, 1280, 1600), 900)
+  expect tab.bounding_box(css("[data-part=melody] .lineup")).height
+    <= tab.bounding_box(css("[data-part=alto] .lineup")).height
+}
