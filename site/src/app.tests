@@ -246,3 +246,20 @@ test "the shape in the score rises and falls with the tune" {
   )
   expect heights == ["3", "-6", "-4"]
 }
+
+test "the score and the sheet say which way a line is moved, and mark upside-down chords" {
+  tab = open_tab("/?carol=jingle&plan=BACDEFGH-Gd-H-D-F-A")
+  expect row(tab, "melody")[0] == "Gus octave down" and row(tab, "bass")[0] == "Hugo"
+  expect tab.texts(css(".outcome small"))[0] == "3 upside down"
+  expect tab.texts(css(".staff .moved")) == ["octave down"]
+  expect tab.texts(css(".step.upside-down .syllable")) == ["Dash-", "snow", "one"]
+  expect tab.count(css(".step.hollow")) == 0
+  expect tab.texts(css(".merits li")) == ["Tune earned", "Harmony missed", "Ease earned"]
+  expect tab.texts(css(".complaint")) == ["3 chords were upside down."]
+}
+
+test "a moved line's words fit its cell" {
+  tab = open_tab("/?carol=deck&plan=ABCDEFGH-HdBCG-Gu-D-F-A")
+  tab.resize(each(360, 700, 1000, 1280), 800)
+  expect not tab.overflows_horizontally(css("[data-part=melody] .slot:first-child .voice"))
+}

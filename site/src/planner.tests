@@ -3,7 +3,7 @@
 import test_tabs { BrowserTab, css, open_tab }
 import ./page_helpers { look_at_door, row, total }
 import ./rules/choir { Part, Singer }
-import ./rules/helpers { shuffled_plan }
+import ./rules/helpers { shuffled_plan, shuffled_plan_with_octaves }
 import ./rules/remarks
 import ./rules/verdict { Merit, judge }
 import ./rules/visit { Visit, evening }
@@ -22,16 +22,34 @@ fn cell(visit: Visit, part: Part) -> Text {
     return if visit.idle().is_empty() { "unsung" } else { "vacant" }
   }
 
-  pitches = visit.line().steps.map(step => visit.written_pitch(part, step))
-  if pitches.any(pitch => pitch > singer.highest) { return "{singer.title} too high" }
-  if pitches.any(pitch => pitch < singer.lowest) { return "{singer.title} too low" }
-  singer.title
+  pitches = visit.line().steps.map(step => visit.wanted_pitch(part, step))
+  words = moved(visit, part).map(label => " {label}").join("")
+  if pitches.any(pitch => pitch > singer.highest) { return "{singer.title} too high{words}" }
+  if pitches.any(pitch => pitch < singer.lowest) { return "{singer.title} too low{words}" }
+  "{singer.title}{words}"
+}
+
+// What's said of a line that's moved, going by how far its notes are from the written ones.
+fn moved(visit: Visit, part: Part) -> List<Text> {
+  step = visit.line().steps[0]
+  match visit.wanted_pitch(part, step) - visit.written_pitch(part, step) {
+    12 => ["octave up"]
+    -12 => ["octave down"]
+    else => []
+  }
+}
+
+// The first 24 have no octaves.
+fn plan_at(seed: Int) -> Plan {
+  if seed < 24 { shuffled_plan(seed) } else { shuffled_plan_with_octaves(seed) }
 }
 
 // What's said of a door's chords follows from the voices that are heard there.
 fn summary(visit: Visit) -> Text {
   voices = Singer.all.count(singer => not visit.notes_of(singer).is_empty())
-  hollow = judge(visit).hollow_chords
+  (hollow, turned) = (judge(visit).hollow_chords, judge(visit).upside_down_chords)
+  if hollow > 0 and turned > 0 { return "{hollow} hollow {turned} upside down" }
+  if turned > 0 { return "{turned} upside down" }
   if hollow > 0 { return "{hollow} hollow" }
   match voices {
     0 => "silence"
@@ -47,8 +65,8 @@ fn strained_notes(visit: Visit, part: Part) -> Int {
 
 test "the score is that of the plan's evening" {
   set_time_limit(120s)
-  seed = each(0..24)
-  (chosen, shown) = (Carol.all[seed % 3], shuffled_plan(seed))
+  seed = each(0..40)
+  (chosen, shown) = (Carol.all[seed % 3], plan_at(seed))
   expected = evening(chosen, shown)
   tab = open_plan(chosen, shown)
   for part in Part.all {
@@ -60,6 +78,7 @@ test "the score is that of the plan's evening" {
   expect tab.texts(css(".outcome small")) == expected.map(summary)
   for at, found in expected.map(judge) {
     expect tab.count(css(".outcome:nth-child({at + 1}) .hollow")) == found.hollow_chords
+    expect tab.count(css(".outcome:nth-child({at + 1}) .upside-down")) == found.upside_down_chords
     expect tab.count(css(".outcome:nth-child({at + 1}) .pie:not(.withheld)"))
       == Merit.all.count(merit => found.earns(merit))
   }
@@ -70,8 +89,8 @@ test "the score is that of the plan's evening" {
 
 test "the street and the sheet music are those of the chosen door" {
   set_time_limit(120s)
-  seed = each(0..24)
-  (chosen, shown, at) = (Carol.all[seed % 3], shuffled_plan(seed), seed % 8)
+  seed = each(0..40)
+  (chosen, shown, at) = (Carol.all[seed % 3], plan_at(seed), seed % 8)
   expected = evening(chosen, shown)[at]
   tab = open_plan(chosen, shown)
   look_at_door(tab, at + 1)
@@ -84,11 +103,13 @@ test "the street and the sheet music are those of the chosen door" {
   for part in Part.all {
     staff = "[data-staff={part.name}]"
     expect tab.texts(css("{staff} .singer")) == [expected.cast.singer_of(part)?.title else "nobody"]
+    expect tab.texts(css("{staff} .moved")) == moved(expected, part)
     expect tab.count(css("{staff} .strained")) == strained_notes(expected, part)
   }
 
   found = judge(expected)
   expect tab.count(css(".syllable.lost")) == found.lost_notes
   expect tab.count(css(".step.hollow")) == found.hollow_chords
+  expect tab.count(css(".step.upside-down")) == found.upside_down_chords
   expect tab.texts(css(".complaint")) == remarks.complaints(expected).map(remark => remark.text)
 }

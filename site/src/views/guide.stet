@@ -14,6 +14,15 @@ pub view Guide() {
       </li>
       <li>"Nobody sings two notes at once. Anyone with no part holds a lantern."</li>
     </ol>
+    <h3>"Octaves have a price"</h3>
+    <ol>
+      <li>
+        "The arrows beside a name move that singer’s whole line an octave up or down, in that part and for the whole evening. Their range applies to the moved notes."
+      </li>
+      <li>
+        "A chord is upside down if the bass part’s note is heard, and the lowest note that’s heard has a different name. The same note in a lower octave is fine. Passing notes aren’t judged, and a hollow chord is only hollow."
+      </li>
+    </ol>
     <h3>"Each house has three mince pies"</h3>
     <ul>
       for merit in Merit.all {

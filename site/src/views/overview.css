@@ -14,6 +14,8 @@
 }
 .voice p { display: flex; justify-content: space-between; align-items: baseline; margin: 0; font-size: .8rem; white-space: nowrap; }
 .voice small { color: var(--fault); font-size: .68rem; font-weight: 600; }
+.voice .moved { color: var(--candle); line-height: 1; }
+.voice:has(.moved) svg { height: .95rem; }
 .voice svg { display: block; width: 100%; height: 1.35rem; fill: currentColor; }
 .voice .strained { fill: var(--fault); }
 .voice .now { fill: white; stroke: white; stroke-width: 2px; vector-effect: non-scaling-stroke; }
@@ -22,17 +24,23 @@
 .vacant { display: grid; place-items: center; border: 1px dashed var(--hairline); font-size: .75rem; text-align: center; }
 .vacant.faulty { border-color: var(--fault); color: var(--fault); }
 
-.outcome { justify-items: center; align-content: start; gap: .1rem; height: auto; padding: .5rem .25rem; border-radius: 0 0 .6rem .6rem; }
-.outcome small { font-size: .72rem; color: var(--muted-foreground); }
+.outcome { grid-template-rows: auto 1fr auto; justify-items: center; gap: .1rem; height: auto; padding: .5rem .25rem; border-radius: 0 0 .6rem .6rem; }
+.outcome small { font-size: .72rem; white-space: normal; text-align: center; color: var(--muted-foreground); }
+.outcome .fault { display: block; }
 .outcome small.danger { color: var(--fault); }
-.chords { display: flex; justify-content: center; align-items: center; gap: 1px; width: 100%; min-height: 5px; }
+.chords { display: flex; justify-content: center; align-items: center; gap: 1px; width: 100%; min-height: 8px; }
 .chords i { flex: 0 1 5px; aspect-ratio: 1; border-radius: 50%; background: var(--candle); }
 .chords i.hollow { background: none; box-shadow: inset 0 0 0 1px var(--fault); }
+.chords i.upside-down { flex-basis: 8px; border-radius: 0; background: #8fd3ff; clip-path: polygon(0 0, 100% 0, 50% 100%); }
 .pies { display: flex; gap: 2px; }
 
 @media (max-width: 75rem) {
   .voice p { flex-direction: column; line-height: 1.15; }
   .voice svg { height: 1.1rem; }
+  .voice .moved { font-size: .6rem; letter-spacing: -.02em; }
+  .faulty:has(.moved) p { line-height: 1; }
+  .faulty:has(.moved) svg { height: .7rem; }
+  .outcome small { font-size: .66rem; }
 }
 
 @media (max-width: 62rem) {
@@ -46,7 +54,7 @@
   .voice small { font-size: .55rem; letter-spacing: -.02em; }
   .vacant { font-size: .65rem; }
   .outcome { --pie-size: .85rem; padding-block: .4rem; }
-  .outcome small { font-size: .6rem; white-space: normal; line-height: 1.1; text-align: center; }
+  .outcome small { font-size: .6rem; line-height: 1.1; }
   .chords { flex-wrap: wrap; min-height: 17px; align-content: start; }
   .pies { gap: 0; }
 }

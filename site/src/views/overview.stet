@@ -2,6 +2,7 @@
 import ../performance
 import ../planner
 import ../rules/choir { Part, Singer }
+import ../rules/music { Octave }
 import ../rules/verdict { Merit }
 import ../rules/visit { Sung, Visit }
 import ./lineup_editor { LineupEditor }
@@ -43,6 +44,7 @@ view PartCell(visit: Visit, part: Part) {
     if visit.cast.singer_of(part) is some(singer) {
       <Voice
         singer={singer}
+        octave={visit.octave_of(part)}
         notes={visit.notes_of(singer)}
         length={visit.line().length}
         step={if visit.door == planner.door { performance.step } else { none }}
@@ -59,7 +61,7 @@ view PartCell(visit: Visit, part: Part) {
 
 // A singer's name over the shape of what they sing. Someone who's stuck at their limit sings a flat
 // line.
-view Voice(singer: Singer, notes: List<Sung>, length: Int, step: Int?) {
+view Voice(singer: Singer, octave: Octave, notes: List<Sung>, length: Int, step: Int?) {
   live middle = (
     (notes.map(note => note.pitch).min() else 0) + (notes.map(note => note.pitch).max() else 0)
   ) / 2
@@ -71,6 +73,7 @@ view Voice(singer: Singer, notes: List<Sung>, length: Int, step: Int?) {
       <b>{singer.title}</b>
       if @is_high { <small>" too high"</small> } else if @is_low { <small>" too low"</small> }
     </p>
+    if octave != :as_written { <small class="moved">" octave {octave.name}"</small> }
     <svg viewBox="0 -9 {length} 18" preserveAspectRatio="none" aria-hidden="true">
       for at, note in notes key at {
         <rect
@@ -86,9 +89,12 @@ view Voice(singer: Singer, notes: List<Sung>, length: Int, step: Int?) {
   </div>
 }
 
-// A door's chords, as beads that are full or hollow, and the pies that it earned.
+// A door's chords, as beads that are full, hollow or upside down, and the pies that it earned.
 view Outcome(visit: Visit) {
   live found = planner.verdicts[visit.door]
+  live faults = [(@found.hollow_chords, "hollow"), (@found.upside_down_chords, "upside down")]
+    .filter(((count, _)) => count > 0)
+    .map(((count, fault)) => "{count} {fault}")
 
   <button
     class="plain outcome slot"
@@ -100,13 +106,16 @@ view Outcome(visit: Visit) {
     <span class="chords">
       for step in visit.line().steps key step.start {
         if verdict.expected_chord(visit, step) is not none {
-          <i class.hollow={verdict.is_hollow(visit, step)}></i>
+          <i
+            class.hollow={verdict.is_hollow(visit, step)}
+            class.upside-down={verdict.is_upside_down(visit, step)}
+          ></i>
         }
       }
     </span>
-    <small class.danger={@found.hollow_chords > 0 or @found.is_silent}>
-      if @found.hollow_chords > 0 {
-        "{@found.hollow_chords} hollow"
+    <small class.danger={not @faults.is_empty() or @found.is_silent}>
+      if not @faults.is_empty() {
+        for fault in @faults { <span class="fault">"{fault} "</span> }
       } else if @found.is_silent {
         "silence"
       } else if visit.present.size == 1 {

@@ -40,18 +40,24 @@ pub view Sheet(visit: Visit, step: Int?) {
       <span class="key-strained">"Red notes are out of the singer’s range."</span>
       <span>"Pale ones go unsung."</span>
       <span>"A chord is hollow if its third is missing, or is all there is."</span>
+      <span class="key-upside-down">"▼ marks one that’s upside down."</span>
+      if visit.octaves.any(octave => octave != :as_written) {
+        <span>"A line that’s sung an octave away is printed as written."</span>
+      }
     </figcaption>
   </figure>
 }
 
-// What a step has apart from its notes: its syllable, and whether its chord is full.
+// What a step has apart from its notes: its syllable, and how its chord came out.
 view Backdrop(visit: Visit, at: Int, column: Column, is_sung: Bool) {
   live step = visit.line().steps[at]
   live is_hollow = verdict.is_hollow(visit, @step)
+  live is_upside_down = verdict.is_upside_down(visit, @step)
 
   <g
     class="step"
     class.hollow={@is_hollow}
+    class.upside-down={@is_upside_down}
     class.now={is_sung}
     transform="translate({column.x + indent} 0)"
   >
@@ -59,7 +65,11 @@ view Backdrop(visit: Visit, at: Int, column: Column, is_sung: Bool) {
     <text class="syllable" class.lost={not verdict.is_heard(visit, :melody, @step)} y={words_y}>
       {@step.syllable}
     </text>
-    if verdict.expected_chord(visit, @step) is not none { <circle cy={chords_y} r="5"/> }
+    if @is_upside_down {
+      <path d="M-6 {chords_y - 5}h12l-6 11z"/>
+    } else if verdict.expected_chord(visit, @step) is not none {
+      <circle cy={chords_y} r="5"/>
+    }
   </g>
 }
 
@@ -67,6 +77,7 @@ view Staff(visit: Visit, part: Part, columns: List<Column>) {
   live clef = engraving.clef_for(part)
   live key = visit.key()
   live singer = visit.cast.singer_of(part)
+  live octave = visit.octave_of(part)
 
   <g
     class="staff"
@@ -76,6 +87,7 @@ view Staff(visit: Visit, part: Part, columns: List<Column>) {
   >
     <text class="label" y="-17">{part.title}</text>
     <text class="singer" y="-2">{@singer?.title else "nobody"}</text>
+    if @octave != :as_written { <text class="moved" y="14">"octave {@octave.name}"</text> }
     for line in 0..5 {
       <path class="rule" d="M{staff_left} {y_of(2 * line)}H{staff_right}"/>
     }
