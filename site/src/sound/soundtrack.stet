@@ -50,6 +50,9 @@ pub fn render(visit: Visit) -> Stereo {
   // All else that's added is four footsteps, the pitch pipe and the door.
   claim if succeeds { Stereo.add.calls.size == voice.sing.calls.size + 6 }
 
+  // The sound never clips.
+  claim is_within(result.left, 1.0) and is_within(result.right, 1.0)
+
   silence = List.filled(samples_in(schedule.duration(visit)), 0.0)
   var mix = Stereo { left: silence, right: silence }
   for at, singer in visit.present {
@@ -75,7 +78,38 @@ pub fn render(visit: Visit) -> Stereo {
   // The delays share no factor, so that their echoes don't pile up on one pitch.
   effects.add_echoes(edit mix.left, [709, 887, 1063, 1327])
   effects.add_echoes(edit mix.right, [761, 929, 1129, 1259])
+  mix.turn_down_to_fit()
   mix
+}
+
+// This is just above the loudest choir that has no octaves, so none of those is turned down.
+const ceiling = 0.98
+
+spec fn is_within(sound: [F64], limit: F64) -> Bool {
+  every sample in sound { not (sample.abs() > limit) }
+}
+
+// Octaves can pile voices onto one pitch. The whole visit is then made softer, which keeps its
+// balance and its tone.
+fn Stereo.turn_down_to_fit(edit self) {
+  claim is_within(@left, 1.0) and is_within(@right, 1.0)
+  claim if is_within(old @left, ceiling) and is_within(old @right, ceiling) {
+    identical(self, old self)
+  }
+
+  loudest = loudest_in(@right, loudest_in(@left, ceiling))
+  if loudest <= ceiling { return }
+  @left = @left.map(sample => sample / loudest * ceiling)
+  @right = @right.map(sample => sample / loudest * ceiling)
+}
+
+fn loudest_in(sound: [F64], at_least: F64) -> F64 {
+  var loudest = at_least
+  for sample in sound {
+    if sample.abs() > loudest { loudest = sample.abs() }
+  }
+
+  loudest
 }
 
 fn Stereo.add_street_sounds(edit self, visit: Visit) {

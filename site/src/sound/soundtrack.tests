@@ -97,8 +97,11 @@ fn expect_only_the_choir(visit: Visit) {
   mix = render(visit)
   left = plain_choir(visit, mix.left.size, -1.0, [709, 887, 1063, 1327])
   right = plain_choir(visit, mix.right.size, 1.0, [761, 929, 1129, 1259])
+
+  // A choir that would come too near to clipping is made softer, by the same amount throughout.
+  gain = min(1.0, 0.98 / max(peak(left), peak(right)))
   for (heard, expected) in [(mix.left, left), (mix.right, right)] {
-    extra = List.filled_by(heard.size, at => heard[at] - expected[at])
+    extra = List.filled_by(heard.size, at => heard[at] - gain * expected[at])
     expect peak(extra[samples_in(1.9)..samples_in(schedule.door_shuts(visit))]) < 0.0001
 
     // The singing is over before the host's door shuts, and all is quiet before the next visit.
@@ -130,6 +133,28 @@ test "a full choir doesn't clip, and has died away before the next door" {
     expect 0.3 < peak(sound) < 1.0
     expect peak(sound[sound.size - 100..]) < 0.005
   }
+}
+
+// A search of every cast at every octave found these two, which peak at 1.010 and 0.978 as they're
+// added up. They're the loudest that there are with octaves and without.
+test "the loudest choir is turned down as a whole, and the loudest with no octaves isn't touched" {
+  set_time_limit(120s)
+  (code, door, gain) = each(("ABECDFGH-Hu-Cu-Gd-D-Fu", 3, 0.97), ("CDABEFGH-H-G-E-F-B", 2, 1.0))
+  visit = Visit(:deck, plan_of(code), door)
+  mix = render(visit)
+  expect 0.978 < max(peak(mix.left), peak(mix.right)) < 0.981
+  expect_only_the_choir(visit)
+  plain = plain_choir(visit, mix.left.size, -1.0, [709, 887, 1063, 1327])
+  expect (loudness_of(mix.left, 2.0, 8.0) / loudness_of(plain, 2.0, 8.0) - gain).abs() < 0.0005
+}
+
+test "a line that's moved is heard at its new octave" {
+  // The melody ends on B4, which is B3 an octave down. Gus can't reach the first.
+  expect last_chord_has("Gd-C-D-E-A", 59) and not last_chord_has("G-C-D-E-A", 59)
+  expect not last_chord_has("B-C-D-E-A", 59)
+
+  // The bass ends on G3, which is G4 an octave up.
+  expect last_chord_has("C-Bu-D-E-A", 67) and not last_chord_has("C-Bu-D-E-A", 55)
 }
 
 test "a visit goes from walking to parting, with a step for each syllable" {
