@@ -263,3 +263,12 @@ test "a moved line's words fit its cell" {
   tab.resize(each(360, 700, 1000, 1280), 800)
   expect not tab.overflows_horizontally(css("[data-part=melody] .slot:first-child .voice"))
 }
+
+test "the score names who holds a lantern at each door" {
+  tab = open_tab("/?carol=deck&plan=ABCDEFGH-BCGH-H-D-F-A")
+  expect tab.texts(css(".lanterns .slot"))
+    == ["Cleo Eli Gus", "Cleo Eli Gus", "Eli Gus", "Eli", "Eli", "nobody", "nobody", "nobody"]
+  tab.click(css(".lanterns .slot:nth-child(2)"))
+  expect tab.texts(css(".complaint"))
+    == ["Nobody sang the descant, while Cleo, Eli and Gus stood by with lanterns."]
+}

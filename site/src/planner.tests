@@ -58,6 +58,11 @@ fn summary(visit: Visit) -> Text {
   }
 }
 
+fn lantern_holders(visit: Visit) -> Text {
+  silent = visit.present.filter(singer => visit.notes_of(singer).is_empty())
+  if silent.is_empty() { "nobody" } else { titles(silent).join(" ") }
+}
+
 fn strained_notes(visit: Visit, part: Part) -> Int {
   singer = visit.cast.singer_of(part) else return 0
   visit.notes_of(singer).count(note => note.reach != :comfortable)
@@ -75,6 +80,7 @@ test "the score is that of the plan's evening" {
       == expected.sum(visit => strained_notes(visit, part))
   }
 
+  expect tab.texts(css(".lanterns .slot")) == expected.map(lantern_holders)
   expect tab.texts(css(".outcome small")) == expected.map(summary)
   for at, found in expected.map(judge) {
     expect tab.count(css(".outcome:nth-child({at + 1}) .hollow")) == found.hollow_chords

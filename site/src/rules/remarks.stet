@@ -36,7 +36,8 @@ pub fn complaints(visit: Visit) -> List<Remark> {
 
   if not found.neglected.is_empty() {
     parts = in_words(found.neglected.map(part => Text(part.name)), "or")
-    text = "Nobody sang the {parts}, while {names(visit.idle())} stood by with a lantern."
+    lanterns = if visit.idle().size == 1 { "a lantern" } else { "lanterns" }
+    text = "Nobody sang the {parts}, while {names(visit.idle())} stood by with {lanterns}."
     remarks.push(Remark { merit: :harmony, text })
   }
 

@@ -11,13 +11,18 @@ test "each kind of fault is put into words" {
   expect said_at("ACDEBFGH-C-B-D-E-AH", 4) == [
     "The tune vanished. Everyone who’s listed for the melody has gone home.",
     "10 chords went hollow.",
-    "Nobody sang the melody, alto or tenor, while Finn and Gus stood by with a lantern.",
+    "Nobody sang the melody, alto or tenor, while Finn and Gus stood by with lanterns.",
     "Bea, a soprano, attempted the bass line and croaked on 11 notes below C4. The line would fit an octave up.",
     "Hugo, a bass, attempted the descant line and cracked on 11 notes above G3.",
   ]
   expect said_at("ACDEBFGH-F-H-B-G-A", 4)[0] == "The tune vanished for 10 of its 11 notes."
   expect said_at("ABCDEFGH-A-B-C-D-E", 5)
     == ["Silence. Nobody who’s still out is listed for any part."]
+}
+
+test "one singer stands by with one lantern" {
+  expect said_at("ACDEBFGH-B-H-D-F-A", 4)
+    .has("Nobody sang the alto or descant, while Gus stood by with a lantern.")
 }
 
 test "every pie that's withheld has its reason" (carol: Carol, changes: List<Change>, door: Door) {

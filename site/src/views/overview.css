@@ -24,6 +24,11 @@
 .vacant { display: grid; place-items: center; border: 1px dashed var(--hairline); font-size: .75rem; text-align: center; }
 .vacant.faulty { border-color: var(--fault); color: var(--fault); }
 
+.lanterns h2 { align-self: center; margin: 0; padding: .25rem 0 .25rem 1rem; font: 600 1.08rem var(--font-heading); }
+.lanterns h2 small { font: italic .85rem var(--font-heading); color: var(--muted-foreground); }
+.idle { display: flex; flex-wrap: wrap; justify-content: center; align-content: center; gap: 0 .25rem; margin: 0; font-size: .72rem; line-height: 1.25; color: var(--muted-foreground); }
+.idle b { color: var(--singer); }
+
 .outcome { grid-template-rows: auto 1fr auto; justify-items: center; gap: .1rem; height: auto; padding: .5rem .25rem; border-radius: 0 0 .6rem .6rem; }
 .outcome small { font-size: .72rem; white-space: normal; text-align: center; color: var(--muted-foreground); }
 .outcome .fault { display: block; }
@@ -40,6 +45,7 @@
   .voice .moved { font-size: .6rem; letter-spacing: -.02em; }
   .faulty:has(.moved) p { line-height: 1; }
   .faulty:has(.moved) svg { height: .7rem; }
+  .lanterns h2 { padding-left: .5rem; }
   .outcome small { font-size: .66rem; }
 }
 
@@ -52,7 +58,7 @@
   .voice { padding-inline: .2rem; }
   .voice p { font-size: .72rem; }
   .voice small { font-size: .55rem; letter-spacing: -.02em; }
-  .vacant { font-size: .65rem; }
+  .vacant, .idle { font-size: .65rem; }
   .outcome { --pie-size: .85rem; padding-block: .4rem; }
   .outcome small { font-size: .6rem; line-height: 1.1; }
   .chords { flex-wrap: wrap; min-height: 17px; align-content: start; }

@@ -25,6 +25,12 @@ pub view Overview() {
         </div>
       </div>
     }
+    <div class="band lanterns">
+      <h2>"Lanterns " <small>"for those with no part"</small></h2>
+      <div class="doors">
+        for visit in planner.visits key visit.door { <LanternCell visit={visit}/> }
+      </div>
+    </div>
     <div class="band results">
       <Tally/>
       <div class="doors">
@@ -34,13 +40,29 @@ pub view Overview() {
   </section>
 }
 
-view PartCell(visit: Visit, part: Part) {
+// A door's place in a row, where a click turns to that door.
+view Slot(visit: Visit, children: view()) {
   <div
     class="slot"
     role="presentation"
     class.current={visit.door == planner.door}
     on.click={performance.go_to(visit.door)}
   >
+    children()
+  </div>
+}
+
+view LanternCell(visit: Visit) {
+  <Slot visit={visit}>
+    <p class="idle">
+      for singer in visit.idle() { <b class="singer-{singer.name}">"{singer.title} "</b> }
+      if visit.idle().is_empty() { "nobody" }
+    </p>
+  </Slot>
+}
+
+view PartCell(visit: Visit, part: Part) {
+  <Slot visit={visit}>
     if visit.cast.singer_of(part) is some(singer) {
       <Voice
         singer={singer}
@@ -56,7 +78,7 @@ view PartCell(visit: Visit, part: Part) {
     } else {
       <p class="vacant"><span class="sr-only">"unsung"</span></p>
     }
-  </div>
+  </Slot>
 }
 
 // A singer's name over the shape of what they sing. Someone who's stuck at their limit sings a flat
