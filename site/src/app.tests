@@ -272,3 +272,13 @@ test "the score names who holds a lantern at each door" {
   expect tab.texts(css(".complaint"))
     == ["Nobody sang the descant, while Cleo, Eli and Gus stood by with lanterns."]
 }
+
+test "the sheet music has a time signature, and names each judged chord in the house's key" {
+  tab = open_tab("/?carol=deck&plan=ABCDEFGH-BCGH-H-D-F-A")
+  look_at_door(tab, 6)
+  expect tab.texts(css(".staff .time text")) == List.filled(10, Text("4"))
+  expect [1, 2, 3, 4, 5, 6].map(note => tab.texts(css(".step:nth-child({note}) .chord")).join(""))
+    == ["E", "", "E", "B", "C♯m", "B"]
+  look_at_door(tab, 8)
+  expect tab.count(css(".chord")) == 0
+}

@@ -22,15 +22,29 @@ pub table Octave | title: Str       | semitones: Int {
   down           | "an octave down" | -12
 }
 
-// The notes of a chord, in semitones above C.
-pub table Chord | symbol: Str | root: Int | third: Int | fifth: Int {
-  c             | "C"         | 0         | 4          | 7
-  d_minor       | "Dm"        | 2         | 5          | 9
-  d             | "D"         | 2         | 6          | 9
-  e_minor       | "Em"        | 4         | 7          | 11
-  f             | "F"         | 5         | 9          | 0
-  g             | "G"         | 7         | 11         | 2
-  a_minor       | "Am"        | 9         | 0          | 4
+// The notes of a chord, in semitones above C. `letters` counts letter names from C to its root.
+pub table Chord | symbol: Str | letters: Int | root: Int | third: Int | fifth: Int {
+  c             | "C"         | 0            | 0         | 4          | 7
+  d_minor       | "Dm"        | 1            | 2         | 5          | 9
+  d             | "D"         | 1            | 2         | 6          | 9
+  e_minor       | "Em"        | 2            | 4         | 7          | 11
+  f             | "F"         | 3            | 5         | 9          | 0
+  g             | "G"         | 4            | 7         | 11         | 2
+  a_minor       | "Am"        | 5            | 9         | 0          | 4
+}
+
+// A chord's name, spelled as the key spells its root. So A minor is "C♯m" in E, and never "D♭m".
+pub fn Chord.name_in(self, key: Key) -> Text {
+  letter = (@letters + key.letters) % 7
+  accidental = match (@root + key.semitones - major_scale[letter]).floor_mod(12) {
+    0 => ""
+    1 => "♯"
+    11 => "♭"
+    else => panic("No key has a double sharp or a double flat.")
+  }
+
+  is_minor = (@third - @root).floor_mod(12) == 3
+  "{Char("CDEFGAB"[letter])}{accidental}{if is_minor { "m" } else { "" }}"
 }
 
 // A chord needs its third, and its root or its fifth to set that against. The pitches are in C.

@@ -1,6 +1,7 @@
 // The signs of music, drawn by hand since no font can be counted on to have them. Each is for a
 // staff whose bottom line is at y = 0.
 import ./engraving { Accidental, Clef }
+import ../rules/music { eighths_in_bar }
 
 pub fn y_of(position: Int) -> F64 { -3.5 * F64(position) }
 
@@ -19,6 +20,14 @@ pub view ClefSign(clef: Clef, x: F64) {
       if clef == :tenor { <text x="-3" y="37">"8"</text> }
     </g>
   }
+}
+
+// The beat is a quarter note.
+pub view TimeSign(x: F64) {
+  <g class="time" transform="translate({x} 0)">
+    <text y={y_of(4)}>"{eighths_in_bar / 2}"</text>
+    <text y={y_of(0)}>"4"</text>
+  </g>
 }
 
 table outline(sign: Accidental) -> Str {

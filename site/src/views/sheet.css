@@ -11,7 +11,8 @@ text { font: 13px var(--font-heading); fill: currentColor; }
 .singer { font-size: 15px; font-weight: 700; }
 .unsung .singer { font-weight: 400; fill: #7a6a4d; }
 .moved { font-size: 12px; font-weight: 700; fill: #8a5200; }
-.syllable { text-anchor: middle; }
+.syllable, .chord { text-anchor: middle; }
+.chord { font-weight: 700; }
 .syllable.lost { fill: var(--red-ink); text-decoration: line-through; }
 
 .step rect { fill: none; }

@@ -3,7 +3,7 @@ import ../rules/choir { Part }
 import ../rules/verdict
 import ../rules/visit { Visit }
 import ./engraving { Column }
-import ./glyphs { AccidentalSign, ClefSign, NoteSign, y_of }
+import ./glyphs { AccidentalSign, ClefSign, NoteSign, TimeSign, y_of }
 
 const staff_left = 70.0
 const staff_right = 858.0
@@ -24,11 +24,11 @@ table staff_y(part: Part) -> Int {
 
 // `step` is the one that's being sung.
 pub view Sheet(visit: Visit, step: Int?) {
-  live columns = engraving.columns(visit.line(), staff_left + 72.0, staff_right)
+  live columns = engraving.columns(visit.line(), staff_left + 88.0, staff_right)
 
   <figure>
     <div class="scroller" tabindex="0" role="group" aria-label="Sheet music">
-      <svg class="sheet" viewBox="0 0 860 440" role="img" aria-label="The five parts at this door">
+      <svg class="sheet" viewBox="0 0 860 458" role="img" aria-label="The five parts at this door">
         for at, column in @columns key at {
           <Backdrop visit={visit} at={at} column={column} is_sung={step == some(at)}/>
         }
@@ -48,7 +48,7 @@ pub view Sheet(visit: Visit, step: Int?) {
   </figure>
 }
 
-// What a step has apart from its notes: its syllable, and how its chord came out.
+// What a step has apart from its notes: its syllable, and its chord's name and mark.
 view Backdrop(visit: Visit, at: Int, column: Column, is_sung: Bool) {
   live step = visit.line().steps[at]
   live is_hollow = verdict.is_hollow(visit, @step)
@@ -61,14 +61,17 @@ view Backdrop(visit: Visit, at: Int, column: Column, is_sung: Bool) {
     class.now={is_sung}
     transform="translate({column.x + indent} 0)"
   >
-    <rect x="-14" y="4" width="28" height="432" rx="8"/>
+    <rect x="-14" y="4" width="28" height="450" rx="8"/>
     <text class="syllable" class.lost={not verdict.is_heard(visit, :melody, @step)} y={words_y}>
       {@step.syllable}
     </text>
-    if @is_upside_down {
-      <path d="M-6 {chords_y - 5}h12l-6 11z"/>
-    } else if verdict.expected_chord(visit, @step) is not none {
-      <circle cy={chords_y} r="5"/>
+    if verdict.expected_chord(visit, @step) is some(chord) {
+      if @is_upside_down {
+        <path d="M-6 {chords_y - 5}h12l-6 11z"/>
+      } else {
+        <circle cy={chords_y} r="5"/>
+      }
+      <text class="chord" y={chords_y + 23}>{chord.name_in(visit.key())}</text>
     }
   </g>
 }
@@ -100,6 +103,7 @@ view Staff(visit: Visit, part: Part, columns: List<Column>) {
         position={position}
       />
     }
+    <TimeSign x={staff_left + 40.0 + 8.0 * F64(@key.sharps.abs())}/>
     for at, step in visit.line().steps key at {
       note = step.note_for(part)
       position = engraving.position(note, @key, @clef)
