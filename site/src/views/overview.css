@@ -33,10 +33,10 @@
 .outcome small { font-size: .72rem; white-space: normal; text-align: center; color: var(--muted-foreground); }
 .outcome .fault { display: block; }
 .outcome small.danger { color: var(--fault); }
-.chords { display: flex; justify-content: center; align-items: center; gap: 1px; width: 100%; min-height: 8px; }
+.chords { display: flex; justify-content: center; align-items: center; gap: 1px; width: 100%; min-height: 6px; }
 .chords i { flex: 0 1 5px; aspect-ratio: 1; border-radius: 50%; background: var(--candle); }
 .chords i.hollow { background: none; box-shadow: inset 0 0 0 1px var(--fault); }
-.chords i.upside-down { flex-basis: 8px; border-radius: 0; background: #8fd3ff; clip-path: polygon(0 0, 100% 0, 50% 100%); }
+.chords i.upside-down { flex-basis: 6px; border-radius: 0; background: #8fd3ff; clip-path: polygon(0 0, 100% 0, 50% 100%); }
 .pies { display: flex; gap: 2px; }
 
 @media (max-width: 75rem) {
@@ -59,6 +59,7 @@
   .voice p { font-size: .72rem; }
   .voice small { font-size: .55rem; letter-spacing: -.02em; }
   .vacant, .idle { font-size: .65rem; }
+  .idle { flex-direction: column; text-align: center; }
   .outcome { --pie-size: .85rem; padding-block: .4rem; }
   .outcome small { font-size: .6rem; line-height: 1.1; }
   .chords { flex-wrap: wrap; min-height: 17px; align-content: start; }
