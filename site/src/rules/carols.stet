@@ -1,6 +1,6 @@
 // The three evenings on offer. Each has a line for every door, and a key for every house.
-import ./choir { Door, Singer }
-import ./music { Key, Line }
+import ./choir { Door, Part, Singer }
+import ./music { Key, Line, Step }
 import ./tunes
 
 // `tempo` is in quarter notes a minute.
@@ -26,6 +26,29 @@ pub fn Carol.line_at(self, door: Door) -> read Line {
     :deck => deck_lines[door]
     :wenceslas => wenceslas_lines[door]
   }
+}
+
+// No part is written below the bass, so it takes an octave to turn a chord upside down.
+pub proof fn the_bass_is_written_lowest(carol: Carol, door: Door) {
+  claim every step in carol.line_at(door).steps {
+    every part: Part {
+      step.note_for(:bass).pitch_in(:c) <= step.note_for(part).pitch_in(:c)
+    }
+  }
+
+  prove is_bass_always_lowest
+}
+
+// The build works this out, since the prover doesn't read the tunes.
+const is_bass_always_lowest: Bool =
+  has_bass_lowest(jingle_lines) and has_bass_lowest(deck_lines) and has_bass_lowest(wenceslas_lines)
+
+fn has_bass_lowest(lines: [Line]) -> Bool {
+  lines.all(sung => sung.steps.all(step => is_bass_lowest(step)))
+}
+
+fn is_bass_lowest(step: Step) -> Bool {
+  Part.all.all(part => step.note_for(:bass).pitch_in(:c) <= step.note_for(part).pitch_in(:c))
 }
 
 fn line(words: Str, tune: Str) -> Line {

@@ -99,15 +99,9 @@ pub type Line { pub readonly steps: List<Step>, pub readonly length: Int }
   }
   // No note sticks out of its line, so none is left to sing when the host goes in.
   claim every step in @steps { 0 <= step.start and step.start + step.length <= @length }
-  // So no chord is upside down as it's written.
-  claim every step in @steps { has_bass_lowest(step.notes) }
-
-fn has_bass_lowest(notes: [Note]) -> Bool {
-  notes.all(note => notes[Int(Part.bass)].pitch_in(:c) <= note.pitch_in(:c))
-}
 
 // Sets words, with hyphens between their syllables, to a tune that's written as in tunes.stet.
-// It returns none unless every row has an entry for each syllable, and no part goes below the bass.
+// It returns none unless every row has an entry for each syllable.
 pub fn set_words(words: Str, tune: Str) -> Line? {
   syllables = words.replace("-", "- ").words().list().map(syllable => Text(syllable))
   var rows = Map<Text, List<Text>>()
@@ -124,7 +118,7 @@ pub fn set_words(words: Str, tune: Str) -> Line? {
     chord = Chord.all.first_where(chord => chord.symbol == symbol)
     if chord is none and symbol != "-" { return none }
     notes = Part.all.filter_map(part => parse_note((try rows.get(part.name))[column]))
-    if notes.size != part_count or not has_bass_lowest(notes) { return none }
+    if notes.size != part_count { return none }
     steps.push(Step { start, length, syllable, chord, notes })
     start += length
   }

@@ -18,6 +18,9 @@ table mark(octave: Octave) -> Str {
 }
 
 spec fn marked_initials(singers: [Singer], octaves: [Octave]) -> [u8] {
+  claim result.is_empty() == (singers.is_empty() or octaves.is_empty())
+  claim result.is_empty() or result[0] == singers[0].title[0]
+
   if singers.is_empty() or octaves.is_empty() { return [] }
   [singers[0].title[0]] + mark(octaves[0]).bytes + marked_initials(singers[1..], octaves[1..])
 }
@@ -109,6 +112,17 @@ fn parse_lineup(group: Str) -> Lineup? {
 
   var singers = List<Singer>(), octaves = List<Octave>(), at = 0
   while at < group.size {
+    invariant 0 <= at <= group.size and octaves.size == singers.size
+    invariant every lineup: Lineup {
+      if group.bytes == marked_initials(lineup.singers, lineup.octaves) {
+        done = singers.size
+        done <= lineup.singers.size
+          and singers == lineup.singers[..done]
+          and octaves == lineup.octaves[..done]
+          and group.bytes[at..] == marked_initials(lineup.singers[done..], lineup.octaves[done..])
+      }
+    }
+
     singers.push(try parse_singer(group[at]))
     octave: Octave = match group.bytes.get(at + 1) {
       some('u') => :up

@@ -80,9 +80,13 @@ fn nearest_fit(visit: Visit, singer: Singer, part: Part) -> Octave? {
     }
   }
 
-  Octave.all
-    .filter(octave => visit.suits(singer, part, octave))
-    .min_by(octave => (octave.semitones - visit.octave_of(part).semitones).abs())
+  from_nearest: List<Octave> = match visit.octave_of(part) {
+    :up => [:up, :as_written, :down]
+    :as_written => [:as_written, :down, :up]
+    :down => [:down, :as_written, :up]
+  }
+
+  from_nearest.first_where(octave => visit.suits(singer, part, octave))
 }
 
 // Says who has taken up a part since the door before.

@@ -125,6 +125,13 @@ fn strains_in(visit: Visit, part: Part) -> List<Strain> {
 
   singer = visit.cast.singer_of(part) else return []
   reaches = visit.line().steps.map(step => reach(singer, visit.wanted_pitch(part, step)))
+  prove every at, step in visit.line().steps {
+    is_heard(visit, part, step) == (reaches[at] == :comfortable)
+  }
+
+  prove is_strained(visit, part) == (reaches.has(:too_high) or reaches.has(:too_low))
+  prove (reaches.count(it => it == :too_high) > 0) == reaches.has(:too_high)
+  prove (reaches.count(it => it == :too_low) > 0) == reaches.has(:too_low)
   [Reach.too_high, Reach.too_low]
     .map(beyond => Strain { singer, part, reach: beyond, notes: reaches.count(it => it == beyond) })
     .filter(strain => strain.notes > 0)

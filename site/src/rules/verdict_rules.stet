@@ -46,10 +46,37 @@ pub proof fn only_octaves_turn_a_chord_over(carol: Carol, plan: Plan, door: Door
   }
 
   claim if has_no_octaves { judge(evening(carol, plan)[door]).upside_down_chords == 0 }
+
+  spec visit = evening(carol, plan)[door]
+  if has_no_octaves {
+    carols.the_bass_is_written_lowest(carol, door)
+    prove every part: Part { visit.octave_of(part) == :as_written }
+    prove visit.line() == carol.line_at(door)
+    prove every step in visit.line().steps { not is_upside_down(visit, step) } by {
+      upright_as_written(visit, step)
+    }
+
+    count_range(visit.line().steps, step => is_upside_down(visit, step))
+  }
 }
 
 pub proof fn ease_is_judged_fairly(visit: Visit) {
   spec is_sung = any part: Part { visit.cast.singer_of(part) is not none }
   spec is_easy = every part: Part { not is_strained(visit, part) }
   claim judge(visit).earns(:ease) == (is_sung and is_easy)
+}
+
+proof fn upright_as_written(visit: Visit, step: Step) {
+  require every part: Part { visit.octave_of(part) == :as_written }
+  require every part: Part {
+    step.note_for(:bass).pitch_in(:c) <= step.note_for(part).pitch_in(:c)
+  }
+
+  claim not is_upside_down(visit, step)
+
+  prove every part: Part {
+    visit.wanted_pitch(:bass, step) <= visit.wanted_pitch(part, step)
+  }
+
+  prove not (is_heard(visit, :bass, step) and is_undercut(visit, step, :bass))
 }

@@ -99,13 +99,26 @@ fn Stereo.turn_down_to_fit(edit self) {
 
   loudest = loudest_in(@right, loudest_in(@left, ceiling))
   if loudest <= ceiling { return }
-  @left = @left.map(sample => sample / loudest * ceiling)
-  @right = @right.map(sample => sample / loudest * ceiling)
+  @left = @left.map(sample => softened(sample, loudest))
+  @right = @right.map(sample => softened(sample, loudest))
+}
+
+fn softened(sample: F64, loudest: F64) -> F64 {
+  claim if loudest >= ceiling and not (sample.abs() > loudest) { not (result.abs() > 1.0) }
+
+  sample / loudest * ceiling
 }
 
 fn loudest_in(sound: [F64], at_least: F64) -> F64 {
+  proved require at_least >= ceiling
+  claim result >= at_least and is_within(sound, result)
+  claim if is_within(sound, at_least) { result == at_least }
+
   var loudest = at_least
-  for sample in sound {
+  for at, sample in sound {
+    invariant loudest >= at_least and is_within(sound[..at], loudest)
+    invariant if is_within(sound, at_least) { loudest == at_least }
+
     if sample.abs() > loudest { loudest = sample.abs() }
   }
 
