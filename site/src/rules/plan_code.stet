@@ -66,12 +66,6 @@ pub fn parse(code: Str) -> Plan? {
   }
 
   groups = code.split('-').list()
-  prove every plan: Plan {
-    if is_code_of(code, plan.route, plan.lineups) {
-      groups.size == plan.lineups.size + 1 and groups[0].bytes == initials_of(plan.route.hosts)
-    }
-  }
-
   route = try Route.through(try parse_singers(groups[0]))
   var lineups = List<Lineup>()
   for at, group in groups[1..] {

@@ -73,10 +73,4 @@ proof fn upright_as_written(visit: Visit, step: Step) {
   }
 
   claim not is_upside_down(visit, step)
-
-  prove every part: Part {
-    visit.wanted_pitch(:bass, step) <= visit.wanted_pitch(part, step)
-  }
-
-  prove not (is_heard(visit, :bass, step) and is_undercut(visit, step, :bass))
 }

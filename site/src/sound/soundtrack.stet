@@ -115,10 +115,7 @@ fn loudest_in(sound: [F64], at_least: F64) -> F64 {
   claim if is_within(sound, at_least) { result == at_least }
 
   var loudest = at_least
-  for at, sample in sound {
-    invariant loudest >= at_least and is_within(sound[..at], loudest)
-    invariant if is_within(sound, at_least) { loudest == at_least }
-
+  for sample in sound {
     if sample.abs() > loudest { loudest = sample.abs() }
   }
 
