@@ -29,7 +29,7 @@ h2 { width: 4.2rem; margin: 0; font: 600 1.08rem/1.2 var(--font-heading); }
 .candidate b { color: var(--singer); }
 .candidate small { color: var(--muted-foreground); }
 .candidate em { display: block; color: var(--candle); }
-.setting { display: grid; flex: 1; grid-template-columns: 7.5rem auto; align-items: center; }
+.setting { display: grid; flex: 1; grid-template-columns: 8rem auto; align-items: center; }
 .fit { display: flex; gap: 2px; }
 .fit i { width: 1.05rem; border-radius: 3px; font-style: normal; font-size: .75rem; line-height: 1.05rem; text-align: center; color: var(--faint); }
 .fit .suits { color: #0e2a1a; background: #86dca4; }

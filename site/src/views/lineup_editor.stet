@@ -47,7 +47,10 @@ view Understudies(part: Part, singers: List<Singer>) {
   >
     view row(singer) {
       <b class="name singer-{singer.name}">{singer.title}</b>
-      <OctaveChoice part={part} singer={singer}/>
+      // The menu opens inside the chip, where a press would otherwise begin a drag.
+      <span role="presentation" on.pointerdown={event.stop_propagation()}>
+        <OctaveChoice part={part} singer={singer}/>
+      </span>
       <button
         class="plain drop"
         aria-label="Remove {singer.title} from the {part.name}"

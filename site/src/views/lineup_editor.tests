@@ -88,6 +88,24 @@ test "an understudy is dragged into order, and takes their octave along" {
   expect octaves(tab, "melody")[1] == "Gus an octave down"
 }
 
+test "a press in an understudy's octave menu doesn't pick the understudy up" {
+  tab = open_tab(link("BCGH"))
+  tab.resize(1280, 900)
+  open_octaves(tab, "melody", "Gus")
+  tab.point_at(css(".hint b"), 20.0, 10.0)
+  tab.pointer_down()
+  for x in [100.0, 30.0] { tab.point_at(css("[data-part=melody] .lineup"), x, 42.0) }
+  tab.pointer_up()
+  expect lineup(tab, "melody") == ["Bea", "Cleo", "Gus", "Hugo"]
+
+  // A press outside it still closes it.
+  expect tab.is_visible("How does Gus sing the melody?")
+  tab.point_at(css(".floating-backdrop"), 5.0, 5.0)
+  tab.pointer_down()
+  tab.pointer_up()
+  expect not tab.is_visible("How does Gus sing the melody?")
+}
+
 test "three understudies make a row no taller than one with none" {
   tab = open_tab(link("BCGdHd"))
   tab.resize(each(800, 1000, 1280, 1600), 900)
