@@ -6,6 +6,7 @@ its score shows where the tune vanished, a chord went hollow or a bass attempted
 
 - **Drag the houses** into a route. Each asks for its own key.
 - **Choose a lead** for each of the five parts, **add understudies**, and drag them into order.
+- **Move a singer's line an octave** with the arrows beside their name, if it suits their voice.
 - **Sing the evening,** or choose a door to read its sheet music and hear it alone.
 
 Each house has three mince pies to give, for the tune, the harmony and singing without strain. All
@@ -37,9 +38,12 @@ It's written in Stet, whose pages are experimental. It has been tried only in Ch
   last door's solo aren't judged for that.
 - A chord that isn't hollow is upside down if the bass part's note counts, and the lowest note that
   counts has another name. Either fault costs the harmony pie, and hints count both.
+- A hint changes an octave only if that does better than any other single change.
+- The sheet prints a moved line as it's written, and says "octave up" or "octave down" beside it.
 - Octaves are part of the plan, for undo, saving and links. A plan with no octaves opens, sounds
-  and scores as it did before there were any.
-- The sound never clips, at any octave.
+  and scores as it did before there were any. In a link, "Gd" is Gus an octave down, and "Gu" up.
+- The sound never clips, at any octave. A visit that would come too near is made softer as a whole,
+  which at the loudest is by 3%.
 - An echo isn't a second note, though it runs on under the singer's next. Vibrato may waver past a
   singer's range, by less than a quarter of a semitone.
 - Changing the plan or the carol stops the singing. Choosing a door skips to it, and an earlier door
@@ -68,23 +72,27 @@ evening's, and these are claimed of those visits.
   Nobody is given a part that they aren't listed for, or stands idle while one of theirs is vacant.
 - **Nobody sings two notes at once.** Nobody has two parts, and a singer's notes never overlap.
 - **Every note is within its singer's range.** Whoever has a part sings each of its notes, in the
-  house's key, and at the written pitch just when they can reach it. Any other note is marked as too
-  high or too low, and is sung at that limit.
+  house's key, and at just the octave that the plan has for them in that part if they can reach it.
+  Any other note is marked as too high or too low, and is sung at that limit.
+- **An octave disturbs nobody.** Changing one changes nobody's part, and no notes but that singer's
+  in that part.
 
 **The verdict** ([verdict_rules.stet](site/src/rules/verdict_rules.stet),
-[verdict.stet](site/src/rules/verdict.stet)). A note counts just when its part's singer sings it as
-it's written. The lost notes and the hollow chords are counted from those, and each pie is earned
-just when the page's guide says. How many notes a strain covers, and which way, is only tested, and
-so is adding up the pies.
+[verdict.stet](site/src/rules/verdict.stet)). A note counts just when its part's singer sings it at
+their chosen octave. The lost notes, and the hollow and upside-down chords, are counted from those,
+and each pie is earned just when the page's guide says. A plan with no octaves has no upside-down
+chord. How many notes a strain covers, and which way, is only tested, and so is adding up the pies.
 
 **Edits** ([plan.stet](site/src/rules/plan.stet)). Moving a house, or adding, moving or dropping an
 understudy, does that and leaves everyone else in their order. A new lead trades places with the old
-one, in the parts that either of them led, and nobody else is moved.
+one, in the parts that either of them led, and nobody else is moved. Setting an octave changes that
+one alone. No other edit changes the octave of anyone who stays listed for a part, and anyone who's
+new to it starts as written.
 
 **Saved plans** ([plan_code.stet](site/src/rules/plan_code.stet), [app.stet](site/src/app.stet)).
-Every plan reads back from its code, which is what's saved and put in a link. A whole plan replaces
-a carol's only after a yes, or after a check has found that nobody's own plan would be lost. That
-check is only tested.
+Every plan reads back from its code, octaves and all, which is what's saved and put in a link. A
+whole plan replaces a carol's only after a yes, or after a check has found that nobody's own plan
+would be lost. That check is only tested.
 
 **What goes into the sound** ([soundtrack.stet](site/src/sound/soundtrack.stet),
 [voice.stet](site/src/sound/voice.stet), [performance.stet](site/src/performance.stet),
@@ -93,6 +101,7 @@ check is only tested.
 - Each singer who has a part is voiced once, from their own notes, and is handed to the mixer at a
   volume that isn't nothing. Nobody else is voiced.
 - A voice is made a note at a time, and no note's samples are laid over another's.
+- No sample of a soundtrack is beyond full volume.
 - The speaker is only ever given a visit's soundtrack, and no other file may use Web Audio.
 - A performance plays the soundtrack of the door that it has just turned the page to.
 
@@ -103,15 +112,20 @@ correctly, that the page stays at that door and plan while it's sung, or that th
 
 - **The sound itself.** Each singer is tried in each part of a full choir, and their voice is picked
   out of the mix. It has to be audible on both sides, in time, and one note at the right pitch. For
-  generated plans, the mix has to equal a plain sum of the voices. Nobody has judged it by ear.
+  generated plans, the mix has to equal a plain sum of the voices, turned down only if it's too
+  loud. Nobody has judged it by ear.
+- **That plans with no octaves are as they were.** Some are compared with the pies that they won
+  before. The loudest of them, which a one-off search of every cast found, mustn't be turned down.
 - **The speaker.** [speaker.py](site/test/speaker.py) records the built page through Chromium's Web
   Audio, on a clock of its own and with no real loudspeaker. Each door has to sound as the page
   reaches it, and keep time with it through random hold-ups. Nothing earlier may be left after a
   stop, a skip or a change of plan.
 - **That the page shows and plays the right visit.** The score, the street and the sheet music are
   read back for shuffled plans, and one whole evening's sound is compared sample by sample.
-- The tunes, their chords, the pitch of each written note, and the tables of keys and ranges.
-- The remarks and the hints. Each carol's flawless plan is tested to win all 24 pies.
+- The tunes, their chords and those chords' names, the pitch of each written note, and the tables
+  of keys and ranges.
+- The hints and the remarks' words. It's proved that the octave which is found for a remark is the
+  nearest that fits. Each carol's flawless plan is tested to win all 24 pies.
 - The rest of what the page draws, and its dragging, undo, saving and links.
 
 Checked as the page runs: a code from a link or from storage is refused unless it's a whole, valid
