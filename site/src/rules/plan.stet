@@ -31,6 +31,8 @@ pub fn Lineup.octave_of(self, singer: Singer) -> Octave {
 fn Lineup.relisting(self, singers: [Singer]) -> Lineup {
   proved require singers.size >= 1
   proved require every singer: Singer { singers.count(other => other == singer) <= 1 }
+  claim identical(result.singers, singers)
+  claim every singer in singers { result.octave_of(singer) == @octave_of(singer) }
 
   Lineup { singers, octaves: singers.map(singer => @octave_of(singer)) }
 }
@@ -67,6 +69,7 @@ fn Lineup.with_understudy(self, singer: Singer, rank: Size) -> Lineup {
   prove singers == [@lead()] + @without(singer).understudies()
   prove singers == @singers.filter(other => other != singer)
   singers.insert(min(rank + 1, singers.size), singer)
+  prove singers.filter(other => other != singer) == @singers.filter(other => other != singer)
   @relisting(singers)
 }
 
@@ -74,7 +77,13 @@ fn Lineup.with_understudy(self, singer: Singer, rank: Size) -> Lineup {
 fn Lineup.exchanging(self, a: Singer, b: Singer) -> Lineup {
   claim result.singers == @singers.map(singer => exchanged(singer, a, b))
 
-  @relisting(@singers.map(singer => exchanged(singer, a, b)))
+  singers = @singers.map(singer => exchanged(singer, a, b))
+  prove every singer: Singer {
+    singers.count(other => other == singer)
+      == @singers.count(other => other == exchanged(singer, a, b))
+  }
+
+  @relisting(singers)
 }
 
 fn exchanged(singer: Singer, a: Singer, b: Singer) -> Singer {
