@@ -20,6 +20,26 @@ It's written in Stet, whose pages are experimental. It has been tried only in Ch
     stet test --scripts    # runs the tests, which need Chromium and Python 3
     stet prove             # proves the claims
 
+## A question for the owner
+
+**Who should give the keynote once the leader has gone in?** The hum was asked for at each door, but
+the brief says that a singer who leaves is never heard again. That rule is kept: the leader hums up
+to and at their own door, and the pitch pipe sounds at the later ones. So the hum is rare in the
+first plans, where Bea leads and goes in at door 1, 4 or 2. Whoever covers the melody could hum
+instead, but then there'd be more than one leader in an evening.
+
+## The keynote
+
+- Each door gets its keynote exactly once, hummed or piped, before the carol begins. The pipe's note
+  is the house's keynote in the octave from middle C up.
+- The melody's lead is the leader for the evening, and hums the pipe's note. If that's outside their
+  range, they hum it an octave lower or higher. The octave of their line makes no difference.
+- The pipe sounds if they can reach none of the three, or have gone in at an earlier door.
+- The hum is one soft, wordless note in the leader's own voice, which begins when the pipe would and
+  lasts as long. It changes nobody's part, no note of the carol, no pie and no hint, and it isn't
+  drawn or saved.
+- A door's remarks begin by saying how the note was given, and spell it as the house's key is.
+
 ## Where the brief was silent
 
 - The parts matter in this order: melody, bass, alto, tenor, descant. Each has one singer, and
@@ -41,7 +61,8 @@ It's written in Stet, whose pages are experimental. It has been tried only in Ch
 - A hint changes an octave only if that does better than any other single change.
 - The sheet prints a moved line as it's written, and says "octave up" or "octave down" beside it.
 - Octaves are part of the plan, for undo, saving and links. A plan with no octaves opens, sounds
-  and scores as it did before there were any. In a link, "Gd" is Gus an octave down, and "Gu" up.
+  and scores as it did before there were any, apart from the hum. In a link, "Gd" is Gus an octave
+  down, and "Gu" up.
 - The sound never clips, at any octave. A visit that would come too near is made softer as a whole,
   which at the loudest is by 3%.
 - An echo isn't a second note, though it runs on under the singer's next. Vibrato may waver past a
