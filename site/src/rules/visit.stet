@@ -11,6 +11,8 @@ pub type Visit {
   pub readonly carol: Carol,
   pub readonly door: Door,
   pub readonly host: Singer,
+  // The melody's lead is the leader for the whole evening, and may have gone in by now.
+  pub readonly leader: Singer,
   // Those who are still out, including the host.
   pub readonly present: List<Singer>,
   pub readonly cast: Cast,
@@ -29,7 +31,7 @@ pub type Visit {
 pub fn Visit.new(carol: Carol, plan: Plan, door: Door) -> Visit {
   claim result.carol == carol and result.door == door
   claim result.host == plan.route.hosts[door] and result.present == plan.route.hosts[door..]
-  claim result.cast == cast_at(plan, door)
+  claim result.cast == cast_at(plan, door) and result.leader == plan.lineup(:melody).lead()
   claim every part: Part {
     result.octave_of(part) == match result.cast.singer_of(part) {
       some(singer) => plan.lineup(part).octave_of(singer)
@@ -43,7 +45,8 @@ pub fn Visit.new(carol: Carol, plan: Plan, door: Door) -> Visit {
     plan.lineup(part).octave_of(singer)
   })
 
-  Visit { carol, door, host: hosts[door], present: hosts[door..], cast, octaves }
+  leader = plan.lineup(:melody).lead()
+  Visit { carol, door, host: hosts[door], leader, present: hosts[door..], cast, octaves }
 }
 
 // The page draws and sings these visits, and no others.
