@@ -59,7 +59,9 @@ const pitch_names: List<Text> = ["C", "C♯", "D", "E♭", "E", "F", "F♯", "G"
 pub const middle_c = 60
 
 // Such as "C4" for middle C.
-pub fn pitch_name(pitch: Int) -> Text { "{pitch_names[pitch.floor_mod(12)]}{pitch / 12 - 1}" }
+pub fn pitch_name(pitch: Int) -> Text { "{pitch_names[pitch.floor_mod(12)]}{octave_number(pitch)}" }
+
+pub fn octave_number(pitch: Int) -> Int { pitch / 12 - 1 }
 
 // `letters` counts letter names up from middle C, and so gives the note's place on a staff.
 // Its limits are those of the notation, from "c0" to "b9".

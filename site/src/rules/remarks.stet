@@ -1,6 +1,7 @@
 // A door's verdict in words.
 import ./choir { Part, Singer }
-import ./music { Octave, pitch_name }
+import ./keynote { keynote_at }
+import ./music { Octave, octave_number, pitch_name }
 import ./verdict { Merit, Strain, judge }
 import ./visit { Visit }
 
@@ -87,6 +88,15 @@ fn nearest_fit(visit: Visit, singer: Singer, part: Part) -> Octave? {
   }
 
   from_nearest.first_where(octave => visit.suits(singer, part, octave))
+}
+
+// Says how the note was given. It's spelled as the key is, so it's "D♭4" and never "C♯4".
+pub fn tuning(visit: Visit) -> Text {
+  name = visit.key().title
+  match keynote_at(visit) {
+    :hummed(singer, pitch) => "{singer.title} hums the keynote, {name}{octave_number(pitch)}."
+    :piped(pitch) => "The pitch pipe gives the keynote, {name}{octave_number(pitch)}."
+  }
 }
 
 // Says who has taken up a part since the door before.

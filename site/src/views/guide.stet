@@ -8,6 +8,9 @@ pub view Guide() {
       <li>
         "At each door the carolers sing one line, in the key that the house asks for. Then the one who lives there goes in, and is never heard again."
       </li>
+      <li>
+        "The melody’s lead hums each house’s keynote, an octave away if need be, and a pitch pipe gives it if they can’t reach it or have already gone in."
+      </li>
       <li>"The parts matter in this order: melody, bass, alto, tenor, descant."</li>
       <li>
         "A vacant part goes to its first understudy who’s still out and has no more important part. An understudy will drop a lesser part to take it."
