@@ -1,7 +1,8 @@
 import test_tabs { BrowserTab, css, open_tab, wait }
-import ./page_helpers { choose_octave, look_at_door, shift }
+import ./page_helpers { choose_lead, choose_octave, look_at_door, shift }
 import ./rules/presets
 import ./sound/listening { peak, strength_of }
+import ./sound/signal { samples_in }
 import ./sound/soundtrack { Stereo }
 
 with test_tabs, Speaker = FakeSpeaker {}
@@ -140,4 +141,31 @@ test "the sound is that of the plan on the screen" {
   // In G the melody ends on B4. Once Bea has gone in early, that note is gone too.
   strengths = Speaker.play.calls.map(call => strength_of(71, call.args.sound.left, 6.7, 7.0))
   expect strengths.size == 2 and strengths[0] > 0.03 and strengths[1] < 0.005
+}
+
+fn before_the_carol(sound: Stereo) -> List<F64> { sound.left[..samples_in(1.9)] }
+
+test "the hum is the same for one door as in the evening, and is that of the leader on the screen" {
+  set_time_limit(120s)
+  tab = open_tab("/")
+  tab.click("Sing the evening")
+  tab.click("Stop")
+  tab.click("Hear this door")
+  for singer in ["gus", "finn"] {
+    choose_lead(tab, "melody", singer)
+    tab.click("Hear this door")
+  }
+
+  tab.click("Undo")
+  tab.click("Undo")
+  tab.click("Hear this door")
+  hums = Speaker.play.calls.map(call => before_the_carol(call.args.sound))
+  expect hums.size == 5
+  for at, pitch in [67, 67, 55, 67, 67] {
+    expect strength_of(pitch, hums[at], 1.25, 1.65) > 0.025
+    expect strength_of(pitch - 12, hums[at], 1.25, 1.65) < 0.001
+  }
+
+  // Finn has the same G4 as Bea, in another voice.
+  expect hums[1] == hums[0] and hums[4] == hums[0] and hums[3] != hums[0]
 }

@@ -1,4 +1,5 @@
 // The sounds of the street.
+import ./schedule
 import ./signal { hertz, ramp, samples_in, seconds_in, sine }
 
 const crunch = signal.noise(samples_in(0.16))
@@ -14,9 +15,9 @@ pub fn footstep() -> List<F64> {
   sound
 }
 
-// The reed that gives the choir its key.
+// The reed that gives the choir its key when the leader can't.
 pub fn pitch_pipe(pitch: Int) -> List<F64> {
-  length = 0.5
+  length = schedule.keynote_length
   frequency = hertz(F64(pitch))
   List.filled_by(samples_in(length), at => {
     seconds = seconds_in(at)

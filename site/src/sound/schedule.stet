@@ -4,6 +4,9 @@ import ../rules/visit { Visit }
 pub const arrival = 1.2
 pub const first_note = 1.9
 
+// The keynote is given on arrival, and lasts this long whether it's hummed or piped.
+pub const keynote_length = 0.5
+
 // These two are counted from the end of the last note.
 const until_door_shuts = 1.0
 const until_moving_on = 1.5

@@ -1,6 +1,6 @@
 // All that's heard during one visit.
 import ../rules/choir { Part, Singer }
-import ../rules/music { middle_c }
+import ../rules/keynote { keynote_at }
 import ../rules/visit { Visit }
 import ./effects
 import ./schedule
@@ -25,6 +25,10 @@ claim every part: Part {
   placing(part).volume >= 0.1 and placing(part).side.abs() <= 0.6
 }
 
+// The leader hums from the melody's place, at half its volume.
+const hum_placing = Placing { volume: 0.12 }
+const pipe_placing = Placing { volume: 0.06 }
+
 // A voice was made for this singer, and put in the mix at their part's place, on the first beat.
 spec fn is_mixed_in(singer: Singer, part: Part) -> Bool {
   any voice.sing(who, _, _) returned sung {
@@ -47,7 +51,21 @@ pub fn render(visit: Visit) -> Stereo {
     if visit.cast.part_of(singer) is some(part) { is_mixed_in(singer, part) }
   }
 
-  // All else that's added is four footsteps, the pitch pipe and the door.
+  // The keynote is given exactly once, on arrival, and in the way that the rules say.
+  claim if succeeds { voice.hum.calls.size + effects.pitch_pipe.calls.size == 1 }
+  claim match keynote_at(visit) {
+    :hummed(singer, pitch) => any voice.hum(who, given) returned note {
+      who == singer and given == pitch and Stereo.add(_, note, schedule.arrival, hum_placing) called
+    }
+    :piped(pitch) => any effects.pitch_pipe(given) returned note {
+      given == pitch and Stereo.add(_, note, schedule.arrival, pipe_placing) called
+    }
+  }
+
+  // Nobody who has gone in is heard humming.
+  claim before voice.hum(singer, _) { visit.present.has(singer) }
+
+  // All else that's added is four footsteps, the keynote and the door.
   claim if succeeds { Stereo.add.calls.size == voice.sing.calls.size + 6 }
 
   // The sound never clips.
@@ -130,8 +148,11 @@ fn Stereo.add_street_sounds(edit self, visit: Visit) {
     @add(footstep, 0.28 * F64(pace), Placing { volume, side })
   }
 
-  keynote = middle_c + visit.key().semitones
-  @add(effects.pitch_pipe(keynote), schedule.arrival, Placing { volume: 0.06 })
+  match keynote_at(visit) {
+    :hummed(singer, pitch) => @add(voice.hum(singer, pitch), schedule.arrival, hum_placing)
+    :piped(pitch) => @add(effects.pitch_pipe(pitch), schedule.arrival, pipe_placing)
+  }
+
   @add(effects.door_shutting(), schedule.door_shuts(visit), Placing { volume: 0.3 })
 }
 

@@ -27,16 +27,19 @@ test "nothing is heard of a verse when nobody has a part" {
 }
 
 // A singer's voice as it's heard in a choir of five, at the second door. It's the difference that
-// it makes to the sound if the part's lead is the one who went in at the first door instead.
+// it makes to the sound if they cover for a lead who went in at the first door. Both plans have the
+// same leader, and so the same keynote.
 fn voice_in_choir(carol: Carol, singer: Singer, part: Part) -> (Visit, Stereo) {
   var plan = plan_of("ABCDEFGH-B-H-D-F-A")
   plan.apply(:set_lead(part, singer))
   spare = Singer.all.first_where(other => plan.lineups.all(lineup => lineup.lead() != other))
     else panic("eight singers can't all lead")
   plan.apply(:move_house(spare, 0))
-  visit = Visit(carol, plan, 1)
   plan.apply(:set_lead(part, spare))
-  (choir, others) = (render(visit), render(Visit(carol, plan, 1)))
+  others = render(Visit(carol, plan, 1))
+  plan.apply(:place_understudy(part, singer, 0))
+  visit = Visit(carol, plan, 1)
+  choir = render(visit)
   left = List.filled_by(choir.left.size, at => choir.left[at] - others.left[at])
   right = List.filled_by(choir.right.size, at => choir.right[at] - others.right[at])
   (visit, Stereo { left, right })
@@ -74,13 +77,22 @@ test "anyone in any part is heard on both sides, singing its notes one at a time
   }
 }
 
+// The leader's hum if they're out and can reach it, or else the pipe, at its volume in the mix.
+fn plain_keynote(visit: Visit) -> List<F64> {
+  (leader, note) = (visit.leader, 60 + visit.carol.key_for(visit.host).semitones)
+  for pitch in [note, note + 12, note - 12] {
+    if visit.present.has(leader) and leader.lowest <= pitch <= leader.highest {
+      return voice.hum(leader, pitch).map(sample => 0.12 * sample)
+    }
+  }
+
+  effects.pitch_pipe(note).map(sample => 0.06 * sample)
+}
+
 // The house's keynote, the singers' voices and their echoes on one side, added up a part at a time.
 fn plain_choir(visit: Visit, length: Int, side: F64, delays: [Int]) -> List<F64> {
   var sound = List.filled(length, 0.0)
-  for at, sample in effects.pitch_pipe(60 + visit.carol.key_for(visit.host).semitones) {
-    sound[samples_in(1.2) + at] = 0.06 * 0.5.sqrt() * sample
-  }
-
+  for at, sample in plain_keynote(visit) { sound[samples_in(1.2) + at] = 0.5.sqrt() * sample }
   for part in Part.all {
     singer = visit.cast.singer_of(part) else continue
     gain = placing(part).volume * (0.5 + 0.5 * side * placing(part).side).sqrt()
@@ -155,6 +167,44 @@ test "a line that's moved is heard at its new octave" {
 
   // The bass ends on G3, which is G4 an octave up.
   expect last_chord_has("C-Bu-D-E-A", 67) and not last_chord_has("C-Bu-D-E-A", 55)
+}
+
+test "any leader's hum is one note on both sides, softer than their singing, and there's no pipe" {
+  set_time_limit(120s)
+  leader = each(Singer.all)
+  var plan = plan_of("CABDEFGH-B-H-D-F-A")
+  plan.apply(:set_lead(:melody, leader))
+  visit = Visit(:jingle, plan, 0)
+  mix = render(visit)
+
+  // Cleo's house asks for F.
+  pitch = [77, 65, 65, 65, 65, 65, 53, 53][Int(leader)]
+  left = plain_choir(visit, mix.left.size, -1.0, [709, 887, 1063, 1327])
+  right = plain_choir(visit, mix.right.size, 1.0, [761, 929, 1129, 1259])
+  for (sound, expected) in [(mix.left, left), (mix.right, right)] {
+    // The pipe comes to about 0.03, and a melody to 0.12.
+    expect 0.04 < loudness_of(sound, 1.25, 1.65) < 0.08
+    expect loudness_of(sound, 1.15, 1.2) < 0.002
+    for at in [1.3, 1.45, 1.6] {
+      expect impurity(pitch, pitch, sound, at) < 0.03
+      expect impurity(pitch + 12, pitch + 12, sound, at) > 0.2
+    }
+
+    // Without the hum, there's only the last of the footsteps' echoes.
+    extra = List.filled_by(sound.size, at => sound[at] - expected[at])
+    expect loudness_of(extra, 1.2, 1.9) < 0.001
+  }
+}
+
+test "the pipe sounds as it did before, if the leader has gone in or can't reach the note" {
+  // Both houses ask for A♭, and the figures are those of the page before it had a hum.
+  (code, door, strength, loudness) = each(
+    ("BADCFGEH-BCF-G-DE-F-AH", 1, 0.01678986, 0.13963856),
+    ("ABCDEFGH-H-G-D-F-A", 0, 0.01678981, 0.13553591),
+  )
+  sound = render(Visit(:jingle, plan_of(code), door)).left
+  expect (strength_of(68, sound, 1.2, 1.7) - strength).abs() < 0.0000001
+  expect (loudness_of(sound, 0.0, 9.0) - loudness).abs() < 0.0000001
 }
 
 test "a visit goes from walking to parting, with a step for each syllable" {

@@ -1,6 +1,7 @@
 // A singing voice. Each note is one wave, shaped by its vowel and repeated at its pitch.
 import ../rules/choir { Singer }
 import ../rules/visit { Sung }
+import ./schedule
 import ./signal { hertz, ramp, sample_rate, samples_in, seconds_in, sine }
 import ./vowels
 
@@ -42,6 +43,22 @@ pub fn sing(singer: Singer, notes: [Sung], seconds_per_eighth: F64) -> List<F64>
   }
 
   sound
+}
+
+// One wordless note, which gives the choir its key.
+pub fn hum(singer: Singer, pitch: Int) -> List<F64> {
+  proved require singer.lowest <= pitch <= singer.highest
+
+  // It's just one note, in this singer's voice and at this pitch.
+  claim before sing_note(who, note, _, _) { who == singer and note.pitch == pitch }
+  claim any sing_note returned voiced { identical(result, voiced) }
+
+  // It's over before the carol begins, so the leader never has two notes at once.
+  claim samples_in(schedule.arrival) + result.size <= samples_in(schedule.first_note)
+
+  // It takes up none of the line's beats, and is timed in seconds.
+  note = Sung { start: 0, length: 0, syllable: vowels.hummed_syllable, pitch, reach: :comfortable }
+  sing_note(singer, note, pitch, samples_in(schedule.keynote_length))
 }
 
 fn sing_note(singer: Singer, note: Sung, previous_pitch: Int, length: Int) -> List<F64> {

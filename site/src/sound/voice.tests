@@ -1,4 +1,5 @@
 import ../rules/visit { Reach }
+import ./effects
 import ./listening { impurity, peak, strength_of }
 
 fn note(start: Int, pitch: Int, reach: Reach = :comfortable) -> Sung {
@@ -53,6 +54,40 @@ test "no slide, crack or vibrato takes a voice as much as a quarter of a semiton
         pitch = F64(sung.pitch) + bend(singer, sung, previous_pitch, F64(thousandths) / 1000.0)
         expect F64(low) - 0.25 < pitch < F64(high) + 0.25
       }
+    }
+  }
+}
+
+test "a hum is one unbroken note, in tune at both ends of a range, and as long as the pipe's" {
+  singer = each(Singer.all)
+  pitch = each(singer.lowest, singer.highest)
+  sound = hum(singer, pitch)
+  expect sound.size == sample_rate / 2 and sound.size == effects.pitch_pipe(pitch).size
+  expect stands_out(pitch, sound, 0.05, 0.45)
+  expect [0.05, 0.15, 0.25, 0.35, 0.4].all(at => impurity(pitch, pitch, sound, at) < 0.03)
+  expect peak(sound[..4]) < 0.01 and peak(sound[sound.size - 4..]) < 0.01
+}
+
+// How much of a note lies in its overtones, which make it change faster from sample to sample.
+fn brightness(sound: [F64]) -> F64 {
+  changes = List.filled_by(sound.size - 1, at => sound[at + 1] - sound[at])
+  changes.sum(change => change * change) / sound.sum(sample => sample * sample)
+}
+
+test "a hum is duller than any vowel" {
+  singer = each(Singer.all)
+  pitch = (singer.lowest + singer.highest) / 2
+  for syllable in ["la", "lay", "lee", "lo", "loo"] {
+    sung = sing(singer, [Sung { ..note(0, pitch), syllable }], 0.25)
+    expect brightness(hum(singer, pitch)) < brightness(sung)
+  }
+}
+
+test "no two singers hum a note alike" {
+  hums = Singer.all.filter(singer => singer.highest >= 67).map(singer => hum(singer, 67))
+  for later, one in hums {
+    for other in hums[..later] {
+      expect peak(List.filled_by(one.size, at => one[at] - other[at])) > 0.1
     }
   }
 }

@@ -7,7 +7,11 @@ pub table Vowel | first: F64 | second: F64 | third: F64 {
   ee            | 330.0      | 2100.0      | 2900.0
   oh            | 460.0      | 820.0       | 2750.0
   oo            | 340.0      | 700.0       | 2600.0
+  mm            | 280.0      | 1100.0      | 2300.0
 }
+
+// This is sung with the lips closed.
+pub const hummed_syllable = "mm"
 
 // The first of these spellings that's in a syllable decides its vowel. That's only a guess at
 // English, but it's enough to make the choir seem to have words.
@@ -18,6 +22,7 @@ const spellings: List<(Text, Vowel)> = [
 ]
 
 pub fn vowel_in(syllable: Str) -> Vowel {
+  if syllable == hummed_syllable { return :mm }
   letters = syllable.lower_ascii()
   spellings.first_where(((spelling, _)) => letters.contains(spelling))?.1 else :ah
 }
@@ -28,10 +33,13 @@ pub fn begins_with_hiss(syllable: Str) -> Bool {
 
 // How strongly the mouth passes a frequency.
 pub fn Vowel.gain_at(self, frequency: F64) -> F64 {
-  0.2
+  gain = 0.2
     + resonance(frequency, @first, 130.0)
     + 0.9 * resonance(frequency, @second, 150.0)
     + 0.8 * resonance(frequency, @third, 250.0)
+
+  // A hum leaves by the nose, which muffles all but its lowest resonance.
+  if self == :mm { gain * resonance(frequency, @first, 300.0) } else { gain }
 }
 
 fn resonance(frequency: F64, center: F64, width: F64) -> F64 {
