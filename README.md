@@ -98,6 +98,11 @@ evening's, and these are claimed of those visits.
 - **An octave disturbs nobody.** Changing one changes nobody's part, and no notes but that singer's
   in that part.
 
+**The keynote** ([keynote.stet](site/src/rules/keynote.stet)). The melody's lead hums just when
+they're still out and can reach the pipe's note or one an octave away, and they move it only if they
+must, whatever octaves the plan has. Otherwise the pipe has its own note. A hum is within its
+singer's range, and nobody hums after going in.
+
 **The verdict** ([verdict_rules.stet](site/src/rules/verdict_rules.stet),
 [verdict.stet](site/src/rules/verdict.stet)). A note counts just when its part's singer sings it at
 their chosen octave. The lost notes, and the hollow and upside-down chords, are counted from those,
@@ -121,6 +126,8 @@ would be lost. That check is only tested.
 
 - Each singer who has a part is voiced once, from their own notes, and is handed to the mixer at a
   volume that isn't nothing. Nobody else is voiced.
+- Exactly one keynote is made at each door, hummed or piped as above, and is handed to the mixer for
+  the moment of arrival. A hum is one note in its singer's voice, and ends before the carol begins.
 - A voice is made a note at a time, and no note's samples are laid over another's.
 - No sample of a soundtrack is beyond full volume.
 - The speaker is only ever given a visit's soundtrack, and no other file may use Web Audio.
@@ -135,6 +142,10 @@ correctly, that the page stays at that door and plan while it's sung, or that th
   out of the mix. It has to be audible on both sides, in time, and one note at the right pitch. For
   generated plans, the mix has to equal a plain sum of the voices, turned down only if it's too
   loud. Nobody has judged it by ear.
+- **The hum's sound.** Each singer's has to be audible on both sides, softer than a melody, in tune,
+  duller than their vowels and as long as the pipe. Two doors that keep the pipe are compared with
+  measurements from before there was a hum. That the hum changes no pie or hint is tested on a few
+  plans.
 - **That plans with no octaves are as they were.** Some are compared with the pies that they won
   before. The loudest of them, which a one-off search of every cast found, mustn't be turned down.
 - **The speaker.** [speaker.py](site/test/speaker.py) records the built page through Chromium's Web
