@@ -77,11 +77,12 @@ instead, but then there'd be more than one leader in an evening.
 ## What's proved
 
 These hold for every plan that can be made, saved or opened from a link. They say nothing about a
-call that panics.
+call that panics. It's only tested that the page uses them rightly: that each control makes the edit
+that it names, and that what's drawn and sung is the evening for the plan on the screen.
 
 **The evening** ([evening_rules.stet](site/src/rules/evening_rules.stet),
-[visit.stet](site/src/rules/visit.stet)). Every visit that the page draws or sings is one of an
-evening's, and these are claimed of those visits.
+[visit.stet](site/src/rules/visit.stet)). An evening is eight visits, one to each door. Every visit
+that the page draws or sings comes from an evening that keeps these rules.
 
 - **Exactly one singer leaves at each door.** All eight set out, the houses come in the route's
   order, the one who leaves is the one who lives there, and nobody joins.
@@ -98,10 +99,10 @@ evening's, and these are claimed of those visits.
 - **An octave disturbs nobody.** Changing one changes nobody's part, and no notes but that singer's
   in that part.
 
-**The keynote** ([keynote.stet](site/src/rules/keynote.stet)). The melody's lead hums just when
-they're still out and can reach the pipe's note or one an octave away, and they move it only if they
-must, whatever octaves the plan has. Otherwise the pipe has its own note. A hum is within its
-singer's range, and nobody hums after going in.
+**The keynote** ([keynote.stet](site/src/rules/keynote.stet)). The melody's lead hums the pipe's
+note if they can reach it, and otherwise that note an octave lower or higher. If they can reach none
+of the three, or went in at an earlier door, the pipe plays it. A hum is within its singer's range,
+and the plan's octaves make no difference to it.
 
 **The verdict** ([verdict_rules.stet](site/src/rules/verdict_rules.stet),
 [verdict.stet](site/src/rules/verdict.stet)). A note counts just when its part's singer sings it at
@@ -116,9 +117,10 @@ one alone. No other edit changes the octave of anyone who stays listed for a par
 new to it starts as written.
 
 **Saved plans** ([plan_code.stet](site/src/rules/plan_code.stet), [app.stet](site/src/app.stet)).
-Every plan reads back from its code, octaves and all, which is what's saved and put in a link. A
-whole plan replaces a carol's only after a yes, or after a check has found that nobody's own plan
-would be lost. That check is only tested.
+Every plan can be written as a short code, and reads back from it unchanged, octaves and all. A link,
+starting over or giving up replaces a plan only after a yes, or after a check has found that nobody's
+own plan would be lost. That check is only tested. It's also only tested that the right code is saved
+or put in a link, and that the plan which is replaced is the one that was checked or asked about.
 
 **What goes into the sound** ([soundtrack.stet](site/src/sound/soundtrack.stet),
 [voice.stet](site/src/sound/voice.stet), [performance.stet](site/src/performance.stet),
@@ -131,10 +133,11 @@ would be lost. That check is only tested.
 - A voice is made a note at a time, and no note's samples are laid over another's.
 - No sample of a soundtrack is beyond full volume.
 - The speaker is only ever given a visit's soundtrack, and no other file may use Web Audio.
-- A performance plays the soundtrack of the door that it has just turned the page to.
+- Any soundtrack that's played is for the door that the page has just turned to.
 
-These proofs stop at the samples. They don't say what one note sounds like, that the mixer adds up
-correctly, that the page stays at that door and plan while it's sung, or that the speaker plays it.
+None of this proves that anything is heard, since a silent soundtrack would pass. It's only tested
+that each note sounds right, that the mixer adds up the voices, that every door is played while the
+page shows it, and that the speaker starts and stops when it should.
 
 ## What's only tested
 
