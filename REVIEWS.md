@@ -47,3 +47,50 @@ program. The tests weren't run on that copy.
 - The page shows and sings the first plan's evening, whatever the player has chosen.
 - "Sing the evening" ends at the sixth door.
 - The mixer makes every soundtrack silent.
+
+## 2027-01-09, at 55d73a3
+
+**No bug was found.** This review looked where the last one didn't, again in the built page in
+Chromium. Nobody listened to it.
+
+### What was tried
+
+- **The sheet music,** read from the drawing as a musician would, by its clefs, signatures and
+  accidentals. That covered all 192 pairs of a line and a key that can come up. Each line is the same
+  tune in every key, every bar is full, and every note of a named chord belongs to that chord.
+- **The words and marks,** worked out from those printed notes for 150 random plans. The red notes,
+  "too high" and "too low", each strain's count, "would fit" and the handovers all agreed. So did
+  2,286 rows of range marks in the three kinds of menu. The roster sorts rightly.
+- **Interrupted singing.** Choosing the carol that's already chosen, leaving the page and coming back
+  from the browser's cache, a frozen tab, and another tab editing another carol. 200 quick skips
+  raised no error, and the script's heap grew by under 1 MB.
+- **Interrupted edits.** Undo with a menu or a hint open, or with an understudy lifted by keyboard.
+  Changing the carol with a house lifted. Another tab's change during a question, or while this page
+  was in the browser's cache. Dragging houses by touch, and Ctrl+Z on a Russian keyboard.
+- **Links** with a tracking parameter, a fragment or stray punctuation, and copying one with no
+  clipboard. Quitting the browser, and killing it.
+- **Screens.** A phone on its side, large text and forced colors.
+
+### For the owner to decide
+
+These were seen, but could fairly be wanted, or are slight. The last review's five still stand, as no
+code has changed.
+
+1. **In a lead's menu, the chosen singer's range marks are a door out of line.** Open
+   `?carol=jingle&plan=ABCDEFGH-BCdDuE-HG-DE-FE-A`, and the melody's lead menu. Bea's marks are right,
+   but stand one column left of everyone else's. Read down the column, her door 2 is their door 1.
+2. **A browser that's killed loses the latest edits.** Four understudies were removed, six seconds
+   apart, and Chromium was killed six seconds later. Only the first removal was kept. An ordinary
+   quit lost nothing.
+3. **A link that's cut short near its end opens as another plan, with no warning.**
+   `?carol=wenceslas&plan=DHEBAGFC-C-HG-EB-GF-B` is the flawless plan without its last letter, and
+   opens with 22 pies.
+4. **A plan that only Redo holds is dropped without a question.** Edit the first plan, undo that, and
+   give up. The page doesn't ask, and Redo no longer has the edit.
+5. **A last door with no tune can win the harmony pie.** In the first plan for Jingle Bells, Hugo is
+   alone at door 8, cracks on all 14 notes of the descant, and earns it. That's as the guide says.
+6. **A house that's held while the carol changes moves in the new carol.** It takes an arrow key on
+   the carols' tabs in the middle of a drag along the street.
+7. **Two settings for low vision fit badly.** With forced colors, each octave menu's arrow is drawn
+   over the ✕ that removes its understudy. With 24-pixel text, the page is 504 pixels wide on a
+   390-pixel phone.
