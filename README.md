@@ -20,21 +20,14 @@ It's written in Stet, whose pages are experimental. It has been tried only in Ch
     stet test --scripts    # runs the tests, which need Chromium and Python 3
     stet prove             # proves the claims
 
-## A question for the owner
-
-**Who should give the keynote once the leader has gone in?** The hum was asked for at each door, but
-the brief says that a singer who leaves is never heard again. That rule is kept: the leader hums up
-to and at their own door, and the pitch pipe sounds at the later ones. So the hum is rare in the
-first plans, where Bea leads and goes in at door 1, 4 or 2. Whoever covers the melody could hum
-instead, but then there'd be more than one leader in an evening.
-
 ## The keynote
 
 - Each door gets its keynote exactly once, hummed or piped, before the carol begins. The pipe's note
   is the house's keynote in the octave from middle C up.
 - The melody's lead is the leader for the evening, and hums the pipe's note. If that's outside their
   range, they hum it an octave lower or higher. The octave of their line makes no difference.
-- The pipe sounds if they can reach none of the three, or have gone in at an earlier door.
+- The pipe sounds if they can reach none of the three, or have gone in at an earlier door. Nobody
+  takes the hum over, since an evening has one leader.
 - The hum is one soft, wordless note in the leader's own voice, which begins when the pipe would and
   lasts as long. It changes nobody's part, no note of the carol, no pie and no hint, and it isn't
   drawn or saved.
