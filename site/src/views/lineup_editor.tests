@@ -112,3 +112,28 @@ test "three understudies make a row no taller than one with none" {
   expect tab.bounding_box(css("[data-part=melody] .lineup")).height
     <= tab.bounding_box(css("[data-part=alto] .lineup")).height
 }
+
+// The distance from the left of the screen to each row's mark for a door, in the menu that's open.
+fn marks_across(tab: BrowserTab, door: Int) -> List<F64> {
+  tab.bounding_boxes(css(".fit i:nth-child({door})")).map(mark => mark.x)
+}
+
+fn expect_straight_columns(tab: BrowserTab, rows: Int) {
+  for door in 1..=8 {
+    places = marks_across(tab, door)
+    expect places == List.filled(rows, places[0])
+  }
+}
+
+test "the chosen lead's marks are in the same columns as everyone else's" {
+  tab = open_tab("/?carol=jingle&plan=ABCDEFGH-BCdDuE-HG-DE-FE-A")
+  tab.resize(each(1300, 390), 900)
+  tab.click("Melody lead: Bea")
+  expect ["bea", "eli", "hugo"].map(singer => marks(tab, "data-singer={singer}"))
+    == ["✓✓······", "✕✕✓✕✓···", "✕✕✕✕✕✕✕✕"]
+  expect_straight_columns(tab, 8)
+  tab.click(css("[data-singer=eli]"))
+  tab.click("Melody lead: Eli")
+  expect_straight_columns(tab, 8)
+  expect tab.texts(css("[role=option][aria-selected=true] b")) == ["Eli"]
+}
