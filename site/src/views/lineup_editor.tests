@@ -2,6 +2,9 @@ import test_tabs { BrowserTab, css, open_blank_tab, open_tab }
 import ../page_helpers {
   add_understudy, choose_lead, choose_octave, lineup, octaves, open_octaves, shift, total,
 }
+import ../rules/carols { Carol }
+import ../rules/helpers { shuffled_plan_with_octaves }
+import ../rules/plan_code
 
 with test_tabs
 
@@ -136,4 +139,26 @@ test "the chosen lead's marks are in the same columns as everyone else's" {
   tab.click("Melody lead: Eli")
   expect_straight_columns(tab, 8)
   expect tab.texts(css("[role=option][aria-selected=true] b")) == ["Eli"]
+}
+
+test "in every menu that has marks, each door has one column, whichever row is chosen" {
+  set_time_limit(120s)
+  seed = each(0..8)
+  (part, lead) = (Part.all[seed % 5], Singer.all[seed])
+  var plan = shuffled_plan_with_octaves(seed)
+  plan.apply(:set_lead(part, lead))
+  plan.apply(:set_octave(part, lead, Octave.all[seed % 3]))
+  listed = plan.lineup(part).singers.size
+  var buttons: List<(Text, Int)> = [(".lead", 8), (".leader .octave", 3), (".add", 8 - listed)]
+  for place in 1..listed { buttons.push(("li:nth-child({place}) .octave", 3)) }
+  tab = open_tab("/?carol={Carol.all[seed % 3].name}&plan={plan_code.write(plan)}")
+  for width in [1300, 390, 320] {
+    tab.resize(width, 900)
+    for (button, rows) in buttons {
+      tab.click(css("[data-part={part.name}] {button}"))
+      expect_straight_columns(tab, rows)
+      expect not tab.overflows_horizontally(css(".floating-panel"))
+      tab.press("escape")
+    }
+  }
 }
