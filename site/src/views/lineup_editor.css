@@ -25,11 +25,13 @@ h2 { width: 4.2rem; margin: 0; font: 600 1.08rem/1.2 var(--font-heading); }
 .hint { display: grid; margin: 0 0 .25rem; padding: .35rem .5rem .5rem; border-bottom: 1px solid var(--border); }
 .hint small { color: var(--muted-foreground); }
 
-.candidate { display: grid; flex: 1; grid-template-columns: 2.8rem 1fr auto; align-items: center; gap: .3rem; }
+/* The marks stand in columns, since every row leaves room for the tick, and no words can push them. */
+.lineup :global([role=option]) { display: grid; grid-template-columns: minmax(0, 1fr) .75rem; }
+.candidate { display: grid; flex: 1; grid-template-columns: 2.8rem minmax(0, 1fr) auto; align-items: center; gap: .3rem; white-space: normal; }
 .candidate b { color: var(--singer); }
 .candidate small { color: var(--muted-foreground); }
 .candidate em { display: block; color: var(--candle); }
-.setting { display: grid; flex: 1; grid-template-columns: 8rem auto; align-items: center; }
+.setting { display: grid; grid-template-columns: minmax(0, 8rem) auto; align-items: center; white-space: normal; }
 .fit { display: flex; gap: 2px; }
 .fit i { width: 1.05rem; border-radius: 3px; font-style: normal; font-size: .75rem; line-height: 1.05rem; text-align: center; color: var(--faint); }
 .fit .suits { color: #0e2a1a; background: #86dca4; }

@@ -116,16 +116,10 @@ test "three understudies make a row no taller than one with none" {
     <= tab.bounding_box(css("[data-part=alto] .lineup")).height
 }
 
-// The distance from the left of the screen to each row's mark for a door, in the menu that's open.
-fn marks_across(tab: BrowserTab, door: Int) -> List<F64> {
-  tab.bounding_boxes(css(".fit i:nth-child({door})")).map(mark => mark.x)
-}
-
+// In the menu that's open, every row has its eight marks where the first row has.
 fn expect_straight_columns(tab: BrowserTab, rows: Int) {
-  for door in 1..=8 {
-    places = marks_across(tab, door)
-    expect places == List.filled(rows, places[0])
-  }
+  places = tab.bounding_boxes(css(".fit i")).map(mark => mark.x)
+  expect places == List.filled_by(8 * rows, at => places[at % 8])
 }
 
 test "the chosen lead's marks are in the same columns as everyone else's" {
