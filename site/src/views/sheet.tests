@@ -1,4 +1,6 @@
 import test_tabs { BoundingBox, BrowserTab, becomes_true, css, open_tab, wait }
+import ../page_helpers { look_at_door }
+import ../rules/carols { Carol }
 
 with test_tabs
 
@@ -43,4 +45,57 @@ test "the sheet stays where it's put until a door is sung, and then shows its fi
   tab.click("Hear this door")
   wait_for_note(tab, 1)
   expect is_sung_note_in_view(tab)
+}
+
+// Where the masthead is, which tells how far the page has been scrolled.
+fn page_place(tab: BrowserTab) -> (F64, F64) {
+  masthead = tab.bounding_box(css(".masthead"))
+  (masthead.x, masthead.y)
+}
+
+test "every note of an evening is in view, and the sheet moves only if it's wider than its frame" {
+  set_time_limit(300s)
+  width = each(390, 1300)
+  tab = open_tab(flawless_deck)
+  tab.set_frame_rate(4)
+  tab.resize(width, 700)
+  tab.click("Sing the evening")
+  tab.scroll_by(css(".toolbar"), 0.0, 120.0)
+  wait(1s)
+  (place, start) = (page_place(tab), sheet_box(tab).x)
+  expect place.1 < -100.0
+  for _ in 0..8 {
+    for number in 1..=17 {
+      wait_for_note(tab, number)
+      expect is_sung_note_in_view(tab)
+      if width == 1300 { expect sheet_box(tab).x == start }
+    }
+
+    expect page_place(tab) == place
+  }
+}
+
+test "the sung note is in view at any door, though the sheet is pushed or the screen narrows" {
+  set_time_limit(120s)
+  seed = each(0..6)
+  (carol, door, width) = (Carol.all[seed % 3], 7 - seed, 320 + 60 * seed)
+  tab = open_tab("/?carol={carol.name}&plan=ABCDEFGH-B-H-D-F-A")
+  tab.set_frame_rate(20)
+  tab.resize(width, 800)
+  look_at_door(tab, door + 1)
+  tab.click("Hear this door")
+  last = carol.line_at(door).steps.size
+  for number in 1..=last {
+    wait_for_note(tab, number)
+    expect is_sung_note_in_view(tab)
+    match (seed + number) % 4 {
+      0 => tab.scroll_by(css(".scroller"), if 2 * number > last { -1000.0 } else { 1000.0 }, 0.0)
+      1 => tab.resize(680, 800)
+      2 => tab.resize(width, 800)
+      else => continue
+    }
+
+    wait(50ms)
+    expect is_sung_note_in_view(tab)
+  }
 }
