@@ -33,6 +33,13 @@ It's written in Stet, whose pages are experimental. It has been tried only in Ch
   drawn or saved.
 - A door's remarks begin by saying how the note was given, and spell it as the house's key is.
 
+## The screen
+
+- In every menu that has range marks, each door has one column, whichever row is chosen.
+- While a door is sung, the note that's being sung is within the sheet's frame. When it would be out
+  of sight, the sheet jumps sideways to put it in the middle, even if the player has just pushed it
+  away. The page itself isn't scrolled. At other times the sheet stays where it's put.
+
 ## Where the brief was silent
 
 - The parts matter in this order: melody, bass, alto, tenor, descant. Each has one singer, and

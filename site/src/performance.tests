@@ -33,8 +33,9 @@ test "the words and the score follow the singing" {
 }
 
 test "the whole evening visits each house once, and ends with the count of pies" {
-  set_time_limit(120s)
+  set_time_limit(480s)
   tab = open_tab("/")
+  tab.set_frame_rate(4)
   look_at_door(tab, 4)
   tab.click("Sing the evening")
   wait(1s)

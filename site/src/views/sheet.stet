@@ -1,4 +1,6 @@
 // One door's music on five staves, marked wherever it went wrong.
+import browser
+import page
 import ../rules/choir { Part }
 import ../rules/verdict
 import ../rules/visit { Visit }
@@ -22,12 +24,39 @@ table staff_y(part: Part) -> Int {
   :bass    => 384
 }
 
+// If the step that's being sung isn't wholly in the frame, this brings it to the middle. The sheet
+// jumps, since a short note would be over before it had slid there.
+fn keep_sung_step_in_view() {
+  (some(sung), some(frame)) = (page.rect(".sheet .now"), page.rect("#sheet-frame")) else return
+  if frame.x <= sung.x and sung.x + sung.width <= frame.x + frame.width { return }
+  off_center = (sung.x + sung.width / 2.0) - (frame.x + frame.width / 2.0)
+  document.element("div#sheet-frame").scroll_left += off_center
+}
+
 // `step` is the one that's being sung.
 pub view Sheet(visit: Visit, step: Int?) {
   live columns = engraving.columns(visit.line(), staff_left + 88.0, staff_right)
 
+  task follow_the_singing {
+    run while step is not none
+    restart on step
+
+    loop {
+      await next_draw()
+      keep_sung_step_in_view()
+      await Window.wait_for(["resize"])
+    }
+  }
+
   <figure>
-    <div class="scroller" tabindex="0" role="group" aria-label="Sheet music">
+    <div
+      id="sheet-frame"
+      class="scroller"
+      tabindex="0"
+      role="group"
+      aria-label="Sheet music"
+      on.scroll={keep_sung_step_in_view()}
+    >
       <svg class="sheet" viewBox="0 0 860 458" role="img" aria-label="The five parts at this door">
         for at, column in @columns key at {
           <Backdrop visit={visit} at={at} column={column} is_sung={step == some(at)}/>
