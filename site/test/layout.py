@@ -3,6 +3,7 @@
 import collections
 import json
 import os
+import pathlib
 import sys
 
 sys.dont_write_bytecode = True
@@ -10,6 +11,19 @@ import chromium
 
 # The melody has Bea, then Cleo an octave down, Dot an octave up and Eli.
 OCTAVES = "/?carol=jingle&plan=ABCDEFGH-BCdDuE-HG-DE-FE-A"
+LONGEST = "/?carol=deck&plan=HGFEDCBA-CdAuBdDuEdFuGdHu-HuGdFuEdDuCdBuAd-DdAuBdCuEdFuGdHu-FuAdBuCdDuEdGuHd-AdBuCdDuEdFuGdHu"
+
+# These have the fullest lineups, the emptiest, and the longest words that a cell can have.
+PLANS = [
+    "/",
+    OCTAVES,
+    LONGEST,
+    "/?carol=wenceslas&plan=ABCDEFGH-A-B-C-D-E",
+    "/?carol=deck&plan=BFHGADEC-C-HG-DE-FE-A",
+    "/?carol=jingle&plan=BACDEFGH-Gd-Hu-D-F-A",
+]
+
+MORE = "[aria-label=More]"
 
 # Boxes are rounded, so those that only touch may seem to overlap by this many pixels.
 SLACK = 0.5
@@ -25,21 +39,46 @@ class Box(collections.namedtuple("Box", "left top right bottom")):
         return across > SLACK and down > SLACK
 
 
+def has(selector):
+    return tab.run(f"document.querySelector({json.dumps(selector)}) !== null")
+
+
+def wait_for_frame():
+    tab.run("new Promise(done => requestAnimationFrame(() => requestAnimationFrame(done)))")
+
+
+def wait_for(selector):
+    for _ in range(600):
+        if has(selector):
+            return wait_for_frame()
+        wait_for_frame()
+    raise AssertionError(f"Nothing matches {selector}.")
+
+
 def open_page(address):
     tab.visit(address)
-    tab.run("""(async () => {
-      while (!document.querySelector(".report") || location.search) await new Promise(requestAnimationFrame)
-    })()""")
+    wait_for(".report")
 
 
-def set_screen(width, text, has_forced_colors=False):
+def click(selector):
+    wait_for(selector)
+    tab.run(f"document.querySelector({json.dumps(selector)}).scrollIntoView({{ block: 'nearest' }})")
+    box = boxes(selector)[0]
+    x, y = (box.left + box.right) / 2, (box.top + box.bottom) / 2
+    for kind in ["mousePressed", "mouseReleased"]:
+        tab.call("Input.dispatchMouseEvent", type=kind, x=x, y=y, button="left", clickCount=1)
+
+
+def set_screen(width, text, has_forced_colors=False, is_phone=True):
+    # A phone has larger buttons, and its scroll bars take no room.
+    tab.call("Emulation.setTouchEmulationEnabled", enabled=is_phone)
+    tab.call("Emulation.setScrollbarsHidden", hidden=is_phone)
     tab.call("Emulation.setDeviceMetricsOverride", width=width, height=800, deviceScaleFactor=1, mobile=False)
     tab.call("Page.setFontSizes", fontSizes={"standard": text})
     tab.call("Emulation.setEmulatedMedia", features=[
         {"name": "forced-colors", "value": "active" if has_forced_colors else "none"},
         {"name": "prefers-reduced-motion", "value": "reduce"},
     ])
-    tab.run("new Promise(done => requestAnimationFrame(() => requestAnimationFrame(done)))")
     assert tab.run("getComputedStyle(document.documentElement).fontSize") == f"{text}px"
 
 
@@ -92,13 +131,80 @@ def forced_colors_draw_nothing_over_a_cross_or_a_word():
         assert not any(map(ornament.covers, kept_clear)), f"{owner['attributes']} draws over its neighbor."
 
 
-# No case sees a plan that an earlier one saved.
-with chromium.open_tab(os.environ["SITE"], "localStorage.clear(); sessionStorage.clear()") as tab:
-    # A phone's scroll bars take no room.
-    tab.call("Emulation.setScrollbarsHidden", hidden=True)
+def screens():
+    """Common widths, and the narrowest for each layout that the style sheets have."""
+    for text in [16, 18, 20, 24]:
+        edges = [round(rem * text) + beyond for rem in [20, 22.5, 40, 44, 62, 75] for beyond in [0, 1]]
+        for width in sorted({360, 390, 1300, *edges}):
+            if width >= 360:
+                yield width, text
+
+
+def expect_no_faults(*case):
+    faults = tab.run("layoutFaults()")
+    assert not faults, f"{case} has {len(faults)} faults:\n" + "\n".join(faults[:10])
+
+
+def nothing_is_off_the_screen_or_covered_at_any_size():
+    for at, address in enumerate(PLANS):
+        is_phone = at % 2 == 0
+        set_screen(360, 16, is_phone=is_phone)
+        open_page(address)
+        for width, text in screens():
+            set_screen(width, text, is_phone=is_phone)
+            expect_no_faults(address, width, text)
+
+
+def whatever_opens_above_the_page_fits_too():
+    for width, text in [(360, 24), (360, 20), (360, 18), (360, 16), (1300, 24)]:
+        set_screen(width, text)
+        open_page(OCTAVES)
+        for control in [".lead", ".leader .octave", ".understudies .octave", ".add", ".tally button", MORE]:
+            click(control)
+            wait_for(".floating-panel")
+            expect_no_faults(control, width, text)
+            marks = [mark.left for mark in boxes(".fit i")] if has(".fit") else []
+            assert marks == marks[:8] * (len(marks) // 8), (control, width, text)
+            tab.call("Input.dispatchKeyEvent", type="keyDown", key="Escape")
+
+        # The longest toast has the link that couldn't be copied. Giving up asks a question.
+        for item, popup in [("first", ".toast"), ("last", "dialog[open]")]:
+            open_page(LONGEST)
+            click(MORE)
+            click(f"[role=menuitem]:{item}-child")
+            wait_for(popup)
+            expect_no_faults(popup, width, text)
+            assert item == "last" or LONGEST in tab.run("document.querySelector('.toast').textContent")
+
+
+def a_score_that_scrolls_reaches_the_last_door_and_keeps_its_controls_in_view():
+    for width, text in [(360, 24), (390, 24), (360, 20)]:
+        set_screen(width, text)
+        open_page(OCTAVES)
+        tab.run("document.querySelector('.overview').scrollLeft = 1000")
+        assert all(boxes("html")[0].holds(last) for last in boxes(".doors > :last-child")), (width, text)
+        expect_no_faults(width, text)
+
+
+def with_forced_colors_each_control_draws_only_within_itself():
+    for address in PLANS:
+        open_page(address)
+        for width, text in [(1300, 16), (390, 16), (360, 24)]:
+            set_screen(width, text, has_forced_colors=True)
+            expect_no_faults(address, width, text)
+            for owner, ornament in ornaments("button"):
+                assert box_of(owner).holds(ornament), f"{owner['attributes']} draws outside itself."
+
+
+judge = pathlib.Path(__file__).with_name("layout.js").read_text()
+with chromium.open_tab(os.environ["SITE"], judge) as tab:
     for test in [
         the_first_plan_fits_a_phone_with_large_text,
         forced_colors_draw_nothing_over_a_cross_or_a_word,
+        nothing_is_off_the_screen_or_covered_at_any_size,
+        whatever_opens_above_the_page_fits_too,
+        a_score_that_scrolls_reaches_the_last_door_and_keeps_its_controls_in_view,
+        with_forced_colors_each_control_draws_only_within_itself,
     ]:
         print(test.__name__.replace("_", " "), flush=True)
         test()
