@@ -39,6 +39,11 @@ It's written in Stet, whose pages are experimental. It has been tried only in Ch
 - While a door is sung, the note that's being sung is within the sheet's frame. When it would be out
   of sight, the sheet jumps sideways to put it in the middle, even if the player has just pushed it
   away. The page itself isn't scrolled. At other times the sheet stays where it's put.
+- From 360 pixels wide, with text of up to 24 pixels, the page doesn't scroll sideways, and no
+  control, house or cell covers another. With 16-pixel text it fits 320. If the screen is narrower
+  than 20 times the text's size, the score's doors scroll in their own frame, under controls that
+  stay put. The list of singers has its own frame too.
+- With forced colors, no control draws over its neighbor.
 
 ## Where the brief was silent
 

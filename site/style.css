@@ -45,6 +45,10 @@ body { background: none; }
 .masthead p { margin: .15rem 0 0; color: var(--muted-foreground); }
 .masthead [role=tab] small { margin-left: .4rem; font-style: italic; font-weight: 400; }
 [role=tabpanel] { margin: 0; padding: 0; }
+[role=menuitem], [role=option] { white-space: normal; }
+
+/* A toast may hold a link, which has no spaces to break at. */
+.toast { overflow-wrap: anywhere; }
 
 /* The street, the route and the score share these columns, so that each door lines up with its house. */
 .band { display: grid; grid-template-columns: 1fr 2fr; }
@@ -66,4 +70,9 @@ body { background: none; }
   .masthead [role=tab] { flex-direction: column; gap: 0; height: auto; padding-block: .3rem; font-size: .85rem; }
   .masthead [role=tab] small { margin: 0; }
   .reference { padding: 0 .5rem; }
+}
+
+/* Widths are in rem, so large text makes a screen narrow. With 24-pixel text, 360 pixels are 15rem. */
+@media (width < 22.5rem) {
+  .masthead [role=tab] { flex: 0 1 auto; justify-content: end; white-space: normal; }
 }

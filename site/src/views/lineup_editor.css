@@ -17,6 +17,8 @@ h2 { width: 4.2rem; margin: 0; font: 600 1.08rem/1.2 var(--font-heading); }
 .name { color: var(--singer); font-size: .85rem; vertical-align: middle; }
 
 .octave { display: inline-flex; justify-content: center; align-items: center; gap: 0; width: 1.6rem; min-width: 0; height: var(--chip); min-height: 0; padding: 0; border: 0; border-radius: .5rem; vertical-align: middle; font-size: .7rem; font-weight: 700; color: var(--muted-foreground); background: none; }
+/* With forced colors, the look gives a select an arrow, for which this one has no room. */
+.octave::after { content: none; }
 .octave:hover { color: var(--candle); }
 .octave.moved { color: #151226; background: var(--candle) padding-box; border: 3px solid transparent; }
 .drop { display: inline-grid; place-items: center; width: 1.3rem; height: var(--chip); min-height: 0; vertical-align: middle; font-size: .8rem; color: var(--muted-foreground); }
@@ -27,11 +29,11 @@ h2 { width: 4.2rem; margin: 0; font: 600 1.08rem/1.2 var(--font-heading); }
 
 /* The marks stand in columns, since every row leaves room for the tick, and no words can push them. */
 .lineup :global([role=option]) { display: grid; grid-template-columns: minmax(0, 1fr) .75rem; }
-.candidate { display: grid; flex: 1; grid-template-columns: 2.8rem minmax(0, 1fr) auto; align-items: center; gap: .3rem; white-space: normal; }
+.candidate { display: grid; flex: 1; grid-template-columns: 2.8rem minmax(0, 1fr) auto; align-items: center; gap: .3rem; }
 .candidate b { color: var(--singer); }
 .candidate small { color: var(--muted-foreground); }
 .candidate em { display: block; color: var(--candle); }
-.setting { display: grid; grid-template-columns: minmax(0, 8rem) auto; align-items: center; white-space: normal; }
+.setting { display: grid; grid-template-columns: minmax(0, 8rem) auto; align-items: center; }
 .fit { display: flex; gap: 2px; }
 .fit i { width: 1.05rem; border-radius: 3px; font-style: normal; font-size: .75rem; line-height: 1.05rem; text-align: center; color: var(--faint); }
 .fit .suits { color: #0e2a1a; background: #86dca4; }
@@ -48,4 +50,12 @@ h2 { width: 4.2rem; margin: 0; font: 600 1.08rem/1.2 var(--font-heading); }
 
 @media (max-width: 40rem) {
   .lineup { padding-block: .25rem; }
+}
+
+/* What doesn't fit beside a name goes below it. */
+@media (width < 20rem) {
+  .lineup { display: flex; flex-wrap: wrap; }
+  .candidate { grid-template-columns: 2.8rem minmax(0, 1fr); gap: 0 .3rem; }
+  .setting { grid-template-columns: minmax(0, 1fr); }
+  .fit { grid-column: 1 / -1; padding-bottom: .3rem; }
 }

@@ -51,6 +51,7 @@
 
 @media (max-width: 62rem) {
   .band + .band { padding-bottom: .25rem; }
+  .outcome { --pie-size: min(1.5rem, 3.4vw); }
 }
 
 @media (max-width: 40rem) {
@@ -64,4 +65,17 @@
   .outcome small { font-size: .6rem; line-height: 1.1; }
   .chords { flex-wrap: wrap; min-height: 17px; align-content: start; }
   .pies { gap: 0; }
+}
+
+@media (20rem <= width < 22.5rem) {
+  .slot { padding-inline: 1px; }
+  .voice { padding-inline: 1px; }
+  .outcome { --pie-size: .7rem; }
+}
+
+/* Eight doors don't fit, so they scroll sideways, while the controls above each row stay put. */
+@media (width < 20rem) {
+  .overview { container-type: inline-size; overflow-x: auto; }
+  .band { width: 21.7rem; }
+  .band > :global(:first-child) { position: sticky; left: 0; width: 100cqi; }
 }

@@ -10,9 +10,18 @@
   .route :global(.sortable-handle) { width: 1.1rem; padding-inline: .175rem; }
 }
 
+@media (max-width: 44rem) {
+  .route :global(.sortable-row) { margin-inline: .1rem; }
+}
+
 @media (max-width: 40rem) {
-  .route :global(.sortable-row) { flex-direction: column; margin: 0 .1rem; padding: 0 0 .25rem; text-align: center; }
+  .route :global(.sortable-row) { flex-direction: column; padding: 0 0 .25rem; text-align: center; }
   .route :global(.sortable-handle) { width: 100%; height: 1.5rem; min-height: 0; padding: .375rem calc(50% - 9px); }
   .house b { font-size: .68rem; letter-spacing: -.02em; }
   .house small { font-size: .7rem; }
+}
+
+@media (20rem <= width < 22.5rem) {
+  .route :global(.sortable-row) { margin-inline: 1px; }
+  .house b { font-size: .6rem; }
 }

@@ -10,3 +10,8 @@
 
 .hint { display: grid; justify-items: start; gap: .6rem; outline: none; }
 .hint p { margin: 0; }
+
+@media (width < 20rem) {
+  .tally { flex-wrap: wrap; justify-content: end; row-gap: 0; padding-left: .5rem; }
+  .total { flex-basis: 9rem; }
+}
