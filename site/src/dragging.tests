@@ -1,5 +1,6 @@
-import test_tabs { css, open_tab }
-import ./page_helpers { route }
+import test_tabs { BrowserTab, css, open_blank_tab, open_tab, wait }
+import ./page_helpers { lineup, route }
+import ./rules/carols { Carol }
 
 with test_tabs
 
@@ -22,4 +23,90 @@ test "a house that's held while the carol changes moves in neither carol" {
   for x in [700.0, 850.0] { tab.point_at(css(".street svg"), x, 130.0) }
   tab.pointer_up()
   expect route(tab) == "BDCFAGEH"
+}
+
+// Each thing that can be dragged, with a point on it and how far across it's taken.
+table Piece | area: Str                    | x: F64 | y: F64 | to_x: F64 {
+  picture   | ".street svg"                | 550.0  | 130.0  | 850.0
+  house     | ".route"                     | 160.0  | 25.0   | 480.0
+  chip      | "[data-part=melody] .lineup" | 45.0   | 42.0   | 190.0
+}
+
+// A `press` hasn't yet moved far enough to lift anything.
+type Grip = mouse | press | finger | keys
+
+fn pick_up(tab: BrowserTab, piece: Piece, grip: Grip) {
+  area = css(piece.area)
+  match grip {
+    :mouse | :press => {
+      tab.point_at(area, piece.x, piece.y)
+      tab.pointer_down()
+      if grip == :mouse { tab.point_at(area, piece.to_x - 20.0, piece.y) }
+    }
+    :finger => {
+      tab.finger_down(area, piece.x, piece.y)
+      wait(1s)
+      tab.finger_move(area, piece.to_x - 20.0, piece.y)
+    }
+    :keys => {
+      tab.press_in(css("{piece.area} li:first-child .sortable-handle"), "enter")
+      tab.press("right")
+    }
+  }
+}
+
+fn put_down(tab: BrowserTab, piece: Piece, grip: Grip) {
+  area = css(piece.area)
+  match grip {
+    :mouse | :press => {
+      for short in [10.0, 0.0] { tab.point_at(area, piece.to_x - short, piece.y) }
+      tab.pointer_up()
+    }
+    :finger => {
+      tab.finger_move(area, piece.to_x, piece.y)
+      tab.finger_up()
+    }
+    :keys => tab.press_in(css("{piece.area} li:nth-child(2) .sortable-handle"), "enter")
+  }
+}
+
+// Whichever of the keyboard and the mouse is free makes the turn.
+fn turn_to(tab: BrowserTab, carol: Carol, grip: Grip) {
+  label = "{carol.title} {carol.difficulty}"
+  if grip == :keys { tab.click(label) } else { tab.press_in(label, "enter") }
+  expect tab.texts(css("[role=tab][aria-selected=true]")) == [label]
+}
+
+// The carols have the same plan, so whatever is held would have a place in any of them.
+const same_plans = `{"codes":{"jingle":"ABCDEFGH-BCEG-H-D-F-A","deck":"ABCDEFGH-BCEG-H-D-F-A","wenceslas":"ABCDEFGH-BCEG-H-D-F-A"}}`
+
+fn is_as_saved(tab: BrowserTab) -> Bool {
+  route(tab) == "ABCDEFGH" and lineup(tab, "melody") == ["Bea", "Cleo", "Eli", "Gus"]
+}
+
+test "turning to another carol ends any drag and changes no plan, even after turning back" {
+  set_time_limit(120s)
+  (piece, grip) = (each(Piece.all), each(Grip.all))
+
+  // The picture's houses can't take the focus.
+  if piece == :picture and grip == :keys { return }
+  tab = open_blank_tab()
+  tab.add_touch_screen()
+  tab.resize(1280, 900)
+  tab.store(:local, "plans", same_plans)
+  tab.visit("/")
+  journeys: List<List<Carol>> = [[:deck], [:wenceslas, :deck], [:wenceslas, :jingle]]
+  for journey in journeys {
+    pick_up(tab, piece, grip)
+    for carol in journey { turn_to(tab, carol, grip) }
+    expect tab.count(css(".held, .sortable-handle[aria-pressed=true]")) == 0
+    if grip != :keys { put_down(tab, piece, grip) }
+    expect tab.stored(:local, "plans") == same_plans
+    expect is_as_saved(tab) and tab.is_disabled("Undo")
+  }
+
+  // With no turn, the same drag makes its change.
+  pick_up(tab, piece, grip)
+  put_down(tab, piece, grip)
+  expect not is_as_saved(tab)
 }
