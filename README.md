@@ -44,6 +44,8 @@ It's written in Stet, whose pages are experimental. It has been tried only in Ch
   than 20 times the text's size, the score's doors scroll in their own frame, under controls that
   stay put. The list of singers has its own frame too.
 - With forced colors, no control draws over its neighbor.
+- Only the plan of the carol in which a drag began can be changed by it. Changing the carol cancels
+  any drag, of a house or of an understudy, and turning back doesn't take it up again.
 
 ## Where the brief was silent
 

@@ -36,7 +36,9 @@ view LeadChoice(part: Part, lead: Singer) {
 }
 
 view Understudies(part: Part, singers: List<Singer>) {
+  // The key ends any drag when the carol changes.
   <Sortable
+    key={planner.carol}
     class="understudies"
     items={singers}
     id={singer => singer}

@@ -3,7 +3,9 @@ import extra/sortable { Sortable }
 import ../planner
 
 pub view RouteEditor() {
+  // The key ends any drag when the carol changes.
   <Sortable
+    key={planner.carol}
     class="doors route"
     items={planner.plan.route.hosts}
     id={host => host}

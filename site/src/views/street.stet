@@ -73,12 +73,23 @@ fn put_down() {
   planner.change(:move_house(house.host, nearest_door(house.x)))
 }
 
+fn cancel_drag() {
+  @drag.stop()
+  @held = none
+}
+
 task cancel_on_escape {
   run while @held is not none
 
   await Window.wait_for_key("Escape")
-  @drag.stop()
-  @held = none
+  cancel_drag()
+}
+
+// A drag belongs to the carol that it began in, even if it's only a press so far.
+task cancel_on_change_of_carol {
+  restart on planner.carol
+
+  cancel_drag()
 }
 
 pub view Street() {
