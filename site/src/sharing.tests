@@ -1,5 +1,5 @@
 import random
-import test_tabs { open_blank_tab, open_tab }
+import test_tabs { BrowserTab, css, open_blank_tab, open_tab }
 import ./page_helpers { add_understudy, choose_octave, lineup, octaves, route, total }
 
 with test_tabs
@@ -115,6 +115,33 @@ test "a copied link has the carol and the plan" {
   expect tab.is_visible("The link is copied.")
 }
 
+// Gives what follows the page's own address in the link that's copied.
+fn copy_query(tab: BrowserTab) -> Text {
+  tab.click("More")
+  tab.click("Copy a link to this plan")
+  (tab.copied() else "").cut('?').1 else panic("no link")
+}
+
+const longest_code =
+  "HGFEDCBA-CdAuBdDuEdFuGdHu-HuGdFuEdDuCdBuAd-DdAuBdCuEdFuGdHu-FuAdBuCdDuEdGuHd-AdBuCdDuEdFuGdHu"
+
+test "the longest plan is copied whole, and opens in another browser" {
+  set_time_limit(120s)
+  expect longest_code.size == 93
+  tab = open_tab("/?carol=deck&plan={longest_code}")
+  query = copy_query(tab)
+  expect query == "carol=deck&plan={longest_code}"
+  other = open_tab("/?{query}", browser: "phone")
+  expect total(tab) == "1 of 24 mince pies" and total(other) == "1 of 24 mince pies"
+  expect route(other) == "HGFEDCBA" and copy_query(other) == query
+}
+
+test "a link that has lost its last letter opens as the shorter plan, with no warning" {
+  tab = open_tab("/?carol=wenceslas&plan=DHEBAGFC-C-HG-EB-GF-B")
+  expect total(tab) == "22 of 24 mince pies" and lineup(tab, "descant") == ["Bea"]
+  expect tab.count(css(".toast, dialog[open]")) == 0
+}
+
 test "a link opens its plan once, and not again at a reload" {
   tab = open_tab(link)
   expect route(tab) == "BFHGADEC" and total(tab) == "24 of 24 mince pies"
@@ -147,9 +174,7 @@ test "a hint's octave outlasts a reload, and goes with a link to another browser
   expect tab.is_visible("Have Cleo sing the descant an octave down. That wins 1 more pie.")
   tab.click("Do it")
   tab.reload()
-  tab.click("More")
-  tab.click("Copy a link to this plan")
-  query = (tab.copied() else "").cut('?').1 else panic("no link")
+  query = copy_query(tab)
   for shown in [tab, open_tab("/?{query}", browser: "phone")] {
     expect octaves(shown, "descant") == ["Ada as written", "Cleo an octave down"]
     expect total(shown) == "23 of 24 mince pies"
