@@ -5,6 +5,7 @@ import widgets/toasts
 import widgets/tooltips
 import ./planner
 import ./rules/carols { Carol }
+import ./rules/plan_code
 import ./rules/visit { Visit }
 import ./sound/soundtrack
 import ./sound/speaker { BrowserSpeaker, Speaker }
@@ -44,6 +45,11 @@ claim never uses planner.keep except [
   planner.undo_change,
   planner.redo_change,
 ]
+
+// All that the page copies is a plan's link, just as it was made.
+claim before Clipboard.write(copied) {
+  any plan_code.link_to returned link { link == copied }
+}
 
 type Shortcut = undo | redo
 

@@ -11,7 +11,7 @@ pub action copy_link() {
   skip if running
 
   page_address = "{window.location.origin}{window.location.pathname}"
-  link = "{page_address}?carol={planner.carol.name}&plan={plan_code.write(planner.plan)}"
+  link = plan_code.link_to(page_address, planner.carol, planner.plan)
   if await Clipboard.write(link) {
     toasts.show("The link is copied.", kind: :success)
   } else {

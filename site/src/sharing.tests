@@ -1,6 +1,8 @@
 import random
 import test_tabs { BrowserTab, css, open_blank_tab, open_tab }
-import ./page_helpers { add_understudy, choose_octave, lineup, octaves, route, total }
+import ./page_helpers { add_understudy, choose_lead, choose_octave, lineup, octaves, route, total }
+import ./rules/choir { Part, Singer }
+import ./rules/helpers { shuffled_plan_with_octaves }
 
 with test_tabs
 
@@ -134,6 +136,42 @@ test "the longest plan is copied whole, and opens in another browser" {
   other = open_tab("/?{query}", browser: "phone")
   expect total(tab) == "1 of 24 mince pies" and total(other) == "1 of 24 mince pies"
   expect route(other) == "HGFEDCBA" and copy_query(other) == query
+}
+
+// The carol, the route, and each part's singers and octaves, as the page shows them.
+fn shown_plan(tab: BrowserTab) -> List<Text> {
+  tab.texts(css("[role=tab][aria-selected=true]"))
+    + [route(tab)]
+    + Part.all.map(part => octaves(tab, part.name).join(", "))
+}
+
+test "a copied link opens what's on the screen, whatever the plan and however it came there" {
+  set_time_limit(120s)
+  seed = each(0..12)
+  var plan = shuffled_plan_with_octaves(seed)
+
+  // Higher seeds list more singers, up to everyone for every part.
+  for part in Part.all[..seed / 2] {
+    for singer in Singer.all { plan.apply(:place_understudy(part, singer, seed)) }
+  }
+
+  address = "/?carol={Carol.all[seed % 3].name}&plan={plan_code.write(plan)}"
+  tab = open_tab(address)
+  _ = copy_query(tab)
+  match seed % 4 {
+    0 => choose_octave(tab, "descant", plan.lineup(:descant).lead().title, "down")
+    1 => {
+      choose_lead(tab, "bass", plan.lineup(:alto).lead().name)
+      _ = copy_query(tab)
+      tab.click("Undo")
+    }
+    2 => tab.press_in(css("[role=tab][aria-selected=true]"), "right")
+    else => choose_lead(open_tab(address), "bass", plan.lineup(:alto).lead().name)
+  }
+
+  query = copy_query(tab)
+  expect tab.copied() == "https://page.test/?{query}"
+  expect shown_plan(open_tab("/?{query}", browser: "phone")) == shown_plan(tab)
 }
 
 test "a link that has lost its last letter opens as the shorter plan, with no warning" {

@@ -1,6 +1,7 @@
 // A plan as a short code, for saving and for links. Each singer is an initial. The route comes
 // first and then each part's lineup, as in "ABCDEFGH-BC-HGd-D-F-Au". There, a "d" follows
 // a singer who's an octave down, and a "u" one who's an octave up.
+import ./carols { Carol }
 import ./choir { Singer }
 import ./music { Octave }
 import ./plan { Lineup, Plan }
@@ -36,6 +37,14 @@ pub fn write(plan: Plan) -> Text {
   var code = write_singers(plan.route.hosts)
   for lineup in plan.lineups { code.add("-{write_lineup(lineup)}") }
   code
+}
+
+pub fn link_to(page_address: Str, carol: Carol, plan: Plan) -> Text {
+  // It names the carol, and all the rest is a code that `parse` reads back as this plan.
+  claim result.strip_prefix("{page_address}?carol={carol.name}&plan=") is some(code)
+    and is_code_of(code, plan.route, plan.lineups)
+
+  "{page_address}?carol={carol.name}&plan={write(plan)}"
 }
 
 fn write_singers(singers: [Singer]) -> Text {
