@@ -167,14 +167,18 @@ def whatever_opens_above_the_page_fits_too():
             assert marks == marks[:8] * (len(marks) // 8), (control, width, text)
             tab.call("Input.dispatchKeyEvent", type="keyDown", key="Escape")
 
-        # The longest toast has the link that couldn't be copied. Giving up asks a question.
-        for item, popup in [("first", ".toast"), ("last", "dialog[open]")]:
-            open_page(LONGEST)
-            click(MORE)
-            click(f"[role=menuitem]:{item}-child")
-            wait_for(popup)
-            expect_no_faults(popup, width, text)
-            assert item == "last" or LONGEST in tab.run("document.querySelector('.toast').textContent")
+        open_page(LONGEST)
+        click(MORE)
+        click("[role=menuitem]:last-child")
+        wait_for("dialog[open]")
+        expect_no_faults("giving up", width, text)
+
+        open_page(LONGEST)
+        click(MORE)
+        click("[role=menuitem]:first-child")
+        wait_for(".toast")
+        expect_no_faults("a link that can't be copied", width, text)
+        assert tab.run("document.querySelector('.toast span').textContent").endswith(tab.origin + LONGEST)
 
 
 def a_score_that_scrolls_reaches_the_last_door_and_keeps_its_controls_in_view():
