@@ -47,6 +47,13 @@ It's written in Stet, whose pages are experimental. It has been tried only in Ch
 - Only the plan of the carol in which a drag began can be changed by it. Changing the carol cancels
   any drag, of a house or of an understudy, and turning back doesn't take it up again.
 
+## Links
+
+- A copied link opens exactly the carol and the plan that were on the screen, however long the plan.
+- **A link that's cut short near its end can open as another plan, with no warning,** since the page
+  can't tell it from a link to a shorter plan. `?carol=wenceslas&plan=DHEBAGFC-C-HG-EB-GF-B` is the
+  flawless plan less one letter, and wins 22 pies. A link that's cut before its last lead is refused.
+
 ## Where the brief was silent
 
 - The parts matter in this order: melody, bass, alto, tenor, descant. Each has one singer, and
@@ -126,8 +133,14 @@ new to it starts as written.
 **Saved plans** ([plan_code.stet](site/src/rules/plan_code.stet), [app.stet](site/src/app.stet)).
 Every plan can be written as a short code, and reads back from it unchanged, octaves and all. A link,
 starting over or giving up replaces a plan only after a yes, or after a check has found that nobody's
-own plan would be lost. That check is only tested. It's also only tested that the right code is saved
-or put in a link, and that the plan which is replaced is the one that was checked or asked about.
+own plan would be lost. That check is only tested. It's also only tested that the right code is saved,
+and that the plan which is replaced is the one that was checked or asked about.
+
+**Links** ([plan_code.stet](site/src/rules/plan_code.stet), [app.stet](site/src/app.stet)). A link
+that's made for a carol and a plan names that carol, and ends with a code that reads back as the whole
+plan. Whatever the page hands to Stet's clipboard is such a link, unchanged. It's only tested that
+the link is made for the page's own address and for the carol and plan on the screen, that it's shown
+whole if it can't be copied, and that the page opens it.
 
 **What goes into the sound** ([soundtrack.stet](site/src/sound/soundtrack.stet),
 [voice.stet](site/src/sound/voice.stet), [performance.stet](site/src/performance.stet),
@@ -168,7 +181,11 @@ page shows it, and that the speaker starts and stops when it should.
   of keys and ranges.
 - The hints and the remarks' words. It's proved that the octave which is found for a remark is the
   nearest that fits. Each carol's flawless plan is tested to win all 24 pies.
-- The rest of what the page draws, and its dragging, undo, saving and links.
+- **The rules of the screen.** The marks' columns and the sheet's following are measured in Chromium.
+  [layout.py](site/test/layout.py) measures six plans with large text, at each width where the layout
+  changes. It tries the menus and forced colors at a few sizes, and has only the machine's own fonts.
+  Each kind of drag is tried across a change of carol, by mouse, finger and keys.
+- The rest of what the page draws, and its dragging, undo and saving.
 
 Checked as the page runs: a code from a link or from storage is refused unless it's a whole, valid
 plan.
@@ -178,7 +195,8 @@ plan.
 site/src/rules has the rules and the music, and site/src/sound the synthesizer. Apart from the
 speaker, both are plain functions. The state is in planner.stet and performance.stet, whole plans
 come in through sharing.stet and replacing.stet, and site/src/views draws it all. site/test has the
-script that listens to the speaker. The carols are traditional, and were arranged for this page.
+scripts that listen to the speaker and measure the layout. The carols are traditional, and were
+arranged for this page.
 
 The page uses Stet's look, icons, sortable, data_table, undo, tabs, menus, dialog, toasts, tooltips
 and shortcuts. It leaves out two parts that might have fitted:
