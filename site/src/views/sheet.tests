@@ -1,3 +1,4 @@
+// What the sheet music prints, and how it follows the singing.
 import test_tabs { BoundingBox, BrowserTab, becomes_true, css, open_tab, wait }
 import ../page_helpers { look_at_door }
 import ../rules/carols { Carol }
@@ -16,6 +17,51 @@ fn is_sung_note_in_view(tab: BrowserTab) -> Bool {
 
 fn wait_for_note(tab: BrowserTab, number: Int) {
   expect becomes_true(5s, () => tab.count(css(".step.now:nth-child({number})")) == 1)
+}
+
+// Where the masthead is, which tells how far the page has been scrolled.
+fn page_place(tab: BrowserTab) -> (F64, F64) {
+  masthead = tab.bounding_box(css(".masthead"))
+  (masthead.x, masthead.y)
+}
+
+test "the sheet music marks who sang, what they couldn't reach, and the hollow chords" {
+  tab = open_tab("/")
+  look_at_door(tab, 6)
+  expect tab.texts(css(".staff .singer")) == ["nobody", "Gus", "Eli", "nobody", "Hugo"]
+  expect tab.count(css(".unsung")) == 2 and tab.count(css(".syllable.lost")) == 15
+  expect tab.count(css("[data-staff=descant] .strained")) == 15
+    and tab.count(css(".staff .strained")) == 15
+  expect tab.texts(css(".step.hollow .syllable")) == ["to", "ride", "in", "a", "one"]
+
+  // A major has three sharps, and the melody begins on the D of the fourth line.
+  expect tab.count(css("[data-staff=melody] > .accidental")) == 3
+  expect tab.count(css("[data-staff=melody] .note ellipse[transform^='translate(0 -21']")) == 5
+}
+
+test "the sheet music has each part in its own clef, and in the tune's rhythm" {
+  tab = open_tab("/")
+  look_at_door(tab, 6)
+
+  // The bass begins with five D's on its middle line, and the tenor with five A's in its second
+  // space.
+  expect tab.count(css("[data-staff=bass] ellipse[transform^='translate(0 -14)']")) == 5
+  expect tab.count(css("[data-staff=tenor] ellipse[transform^='translate(0 -10.5)']")) == 5
+
+  // "Oh, what fun" has three eighth notes, one dotted note and two half notes.
+  signs =
+    [".flag", ".note circle", ".open"].map(sign => tab.count(css("[data-staff=melody] {sign}")))
+  expect signs == [3, 1, 2]
+}
+
+test "the sheet music has a time signature, and names each judged chord in the house's key" {
+  tab = open_tab("/?carol=deck&plan=ABCDEFGH-BCGH-H-D-F-A")
+  look_at_door(tab, 6)
+  expect tab.texts(css(".staff .time text")) == List.filled(10, Text("4"))
+  expect [1, 2, 3, 4, 5, 6].map(note => tab.texts(css(".step:nth-child({note}) .chord")).join(""))
+    == ["E", "", "E", "B", "C♯m", "B"]
+  look_at_door(tab, 8)
+  expect tab.count(css(".chord")) == 0
 }
 
 test "on a phone, the last note of a door is in view when it's sung" {
@@ -45,12 +91,6 @@ test "the sheet stays where it's put until a door is sung, and then shows its fi
   tab.click("Hear this door")
   wait_for_note(tab, 1)
   expect is_sung_note_in_view(tab)
-}
-
-// Where the masthead is, which tells how far the page has been scrolled.
-fn page_place(tab: BrowserTab) -> (F64, F64) {
-  masthead = tab.bounding_box(css(".masthead"))
-  (masthead.x, masthead.y)
 }
 
 test "every note of an evening is in view, and the sheet moves only if it's wider than its frame" {
