@@ -5,14 +5,6 @@ import ./page_helpers {
 
 with test_tabs
 
-test "each carol has its own plan and keys" {
-  tab = open_tab("/")
-  tab.click("Good King Wenceslas fiendish")
-  expect tab.is_visible("At Dot’s house, in E major")
-  expect row(tab, "melody")[..3] == ["Bea too low", "Bea", "Cleo"]
-  expect total(tab) == "12 of 24 mince pies"
-}
-
 test "adding and removing an understudy changes who sings" {
   tab = open_tab("/")
   add_understudy(tab, "melody", "eli")
@@ -68,19 +60,6 @@ test "a move that's called off changes nothing" {
   expect route(tab) == "BADCFGEH" and tab.is_disabled("Undo")
 }
 
-test "each carol has its own undo and redo" {
-  tab = open_tab("/")
-  shift(tab, "Hugo’s house", -2)
-  tab.click("Deck the Halls tricky")
-  expect route(tab) == "CAEBDFGH" and tab.is_disabled("Undo")
-  tab.click("Jingle Bells gentle")
-  expect route(tab) == "BADCFHGE"
-  tab.click("Undo")
-  expect route(tab) == "BADCFGEH" and tab.is_disabled("Undo")
-  tab.click("Redo")
-  expect route(tab) == "BADCFHGE" and tab.is_disabled("Redo")
-}
-
 test "the browser's own sound can be started, stopped and started again" {
   tab = open_tab("/")
   tab.click("Sing the evening")
@@ -102,15 +81,6 @@ test "a house in the picture can be dragged along the street, unless Escape call
   tab.pointer_up()
   expect route(tab) == if is_called_off { "BADCFGEH" } else { "BDCFAGEH" }
   expect tab.count(css(".held")) == 0 and tab.is_visible("At Bea’s house, in G major")
-}
-
-test "the keyboard undoes and redoes" {
-  tab = open_tab("/")
-  tab.click("Remove Cleo from the melody")
-  tab.press("ctrl+z")
-  expect lineup(tab, "melody") == ["Bea", "Cleo", "Finn"]
-  tab.press("ctrl+shift+z")
-  expect lineup(tab, "melody") == ["Bea", "Finn"]
 }
 
 test "the page fits a phone, even with everyone listed for a part" {

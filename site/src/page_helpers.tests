@@ -1,5 +1,7 @@
 import test_tabs { BrowserTab, css }
 
+pub const flawless_deck = "/?carol=deck&plan=BFHGADEC-C-HG-DE-FE-A"
+
 // What the score shows for a part at each of the eight doors.
 pub fn row(tab: BrowserTab, part: Str) -> List<Text> { tab.texts(css("[data-part={part}] .slot")) }
 

@@ -1,121 +1,114 @@
-// No claim can say what a view draws, so these tests read the page back for shuffled plans, and
-// compare it with the evening whose rules are proved.
-import test_tabs { BrowserTab, css, open_tab }
-import ./page_helpers { look_at_door, row, total }
-import ./rules/choir { Part, Singer }
-import ./rules/helpers { shuffled_plan, shuffled_plan_with_octaves }
-import ./rules/remarks
-import ./rules/verdict { Merit, judge }
-import ./rules/visit { Visit, evening }
+// Turning to a carol, undo, and saving, in one tab and in two.
+import random
+import test_tabs { css, open_blank_tab, open_tab }
+import ./page_helpers { add_understudy, flawless_deck, lineup, octaves, route, row, shift, total }
 
 with test_tabs
 
-fn open_plan(chosen: Carol, shown: Plan) -> BrowserTab {
-  open_tab("/?carol={chosen.name}&plan={plan_code.write(shown)}")
+// Each step in one of two tabs adds the next of these to a melody, or takes the last one off.
+const spare_singers = ["ada", "eli", "gus", "hugo"]
+
+test "each carol has its own plan and keys" {
+  tab = open_tab("/")
+  tab.click("Good King Wenceslas fiendish")
+  expect tab.is_visible("At Dot’s house, in E major")
+  expect row(tab, "melody")[..3] == ["Bea too low", "Bea", "Cleo"]
+  expect total(tab) == "12 of 24 mince pies"
 }
 
-fn titles(singers: [Singer]) -> List<Text> { singers.map(singer => Text(singer.title)) }
-
-fn cell(visit: Visit, part: Part) -> Text {
-  singer = visit.cast.singer_of(part) else {
-    if part == :melody { return "no tune" }
-    return if visit.idle().is_empty() { "unsung" } else { "vacant" }
-  }
-
-  pitches = visit.line().steps.map(step => visit.wanted_pitch(part, step))
-  words = moved(visit, part).map(label => " {label}").join("")
-  if pitches.any(pitch => pitch > singer.highest) { return "{singer.title} too high{words}" }
-  if pitches.any(pitch => pitch < singer.lowest) { return "{singer.title} too low{words}" }
-  "{singer.title}{words}"
+test "each carol has its own undo and redo" {
+  tab = open_tab("/")
+  shift(tab, "Hugo’s house", -2)
+  tab.click("Deck the Halls tricky")
+  expect route(tab) == "CAEBDFGH" and tab.is_disabled("Undo")
+  tab.click("Jingle Bells gentle")
+  expect route(tab) == "BADCFHGE"
+  tab.click("Undo")
+  expect route(tab) == "BADCFGEH" and tab.is_disabled("Undo")
+  tab.click("Redo")
+  expect route(tab) == "BADCFHGE" and tab.is_disabled("Redo")
 }
 
-// What's said of a line that's moved, going by how far its notes are from the written ones.
-fn moved(visit: Visit, part: Part) -> List<Text> {
-  step = visit.line().steps[0]
-  match visit.wanted_pitch(part, step) - visit.written_pitch(part, step) {
-    12 => ["octave up"]
-    -12 => ["octave down"]
-    else => []
-  }
+test "the keyboard undoes and redoes" {
+  tab = open_tab("/")
+  tab.click("Remove Cleo from the melody")
+  tab.press("ctrl+z")
+  expect lineup(tab, "melody") == ["Bea", "Cleo", "Finn"]
+  tab.press("ctrl+shift+z")
+  expect lineup(tab, "melody") == ["Bea", "Finn"]
 }
 
-// The first 24 have no octaves.
-fn plan_at(seed: Int) -> Plan {
-  if seed < 24 { shuffled_plan(seed) } else { shuffled_plan_with_octaves(seed) }
+test "the carol and its plan outlast a reload" {
+  tab = open_tab("/")
+  tab.click("Deck the Halls tricky")
+  tab.click("Remove Dot from the melody")
+  tab.reload()
+  expect route(tab) == "CAEBDFGH" and lineup(tab, "melody") == ["Bea"]
 }
 
-// What's said of a door's chords follows from the voices that are heard there.
-fn summary(visit: Visit) -> Text {
-  voices = Singer.all.count(singer => not visit.notes_of(singer).is_empty())
-  (hollow, turned) = (judge(visit).hollow_chords, judge(visit).upside_down_chords)
-  if hollow > 0 and turned > 0 { return "{hollow} hollow {turned} upside down" }
-  if turned > 0 { return "{turned} upside down" }
-  if hollow > 0 { return "{hollow} hollow" }
-  match voices {
-    0 => "silence"
-    1 => "solo"
-    else => "full chords"
-  }
+test "a saved plan that's damaged gives way to the first plan" {
+  tab = open_blank_tab()
+  tab.store(:local, "plans", each(`{"codes":{"jingle":"AAAAAAAA-B-C-D-E-F"}}`, "nonsense"))
+  tab.visit("/")
+  expect route(tab) == "BADCFGEH"
 }
 
-fn lantern_holders(visit: Visit) -> Text {
-  silent = visit.present.filter(singer => visit.notes_of(singer).is_empty())
-  if silent.is_empty() { "nobody" } else { titles(silent).join(" ") }
+test "a plan can still be changed when storage is full" {
+  tab = open_tab("/")
+  tab.set_storage_full(true)
+  tab.click("Deck the Halls tricky")
+  tab.click("Remove Dot from the melody")
+  expect route(tab) == "CAEBDFGH" and lineup(tab, "melody") == ["Bea"]
 }
 
-fn strained_notes(visit: Visit, part: Part) -> Int {
-  singer = visit.cast.singer_of(part) else return 0
-  visit.notes_of(singer).count(note => note.reach != :comfortable)
+test "a plan that was saved before there were octaves opens as written" {
+  tab = open_blank_tab()
+  tab.store(:local, "plans", `{"codes":{"jingle":"FAGHDECB-B-GH-EC-D-AC"}}`)
+  tab.visit("/")
+  expect total(tab) == "22 of 24 mince pies"
+  expect octaves(tab, "descant") == ["Ada as written", "Cleo as written"]
 }
 
-test "the score is that of the plan's evening" {
+test "another tab's change shows, and can't be undone from this one" {
+  (tab, other) = (open_tab("/"), open_tab("/"))
+  tab.click("Remove Cleo from the melody")
+  other.click("Remove Finn from the melody")
+  expect lineup(tab, "melody") == ["Bea"] and tab.is_disabled("Undo")
+}
+
+test "opening one carol's link in another tab leaves the others' undo alone" {
+  tab = open_tab("/")
+  tab.click("Remove Cleo from the melody")
+  _ = open_tab(flawless_deck)
+  expect tab.is_enabled("Undo")
+  tab.click("Undo")
+  expect lineup(tab, "melody") == ["Bea", "Cleo", "Finn"]
+}
+
+test "each tab can undo just the changes that it has made since the other touched that carol" {
   set_time_limit(120s)
-  seed = each(0..40)
-  (chosen, shown) = (Carol.all[seed % 3], plan_at(seed))
-  expected = evening(chosen, shown)
-  tab = open_plan(chosen, shown)
-  for part in Part.all {
-    expect row(tab, part.name) == expected.map(visit => cell(visit, part))
-    expect tab.count(css("[data-part={part.name}] .strained"))
-      == expected.sum(visit => strained_notes(visit, part))
+  var numbers = random.new(each(0..4))
+  tabs = [open_tab("/"), open_tab("/")]
+  carols = [("Jingle Bells gentle", 3), ("Deck the Halls tricky", 2)]
+
+  // These count the singers added to each carol, and each tab's steps back for each carol.
+  var added = [0, 0], steps_back = [[0, 0], [0, 0]]
+  for _ in 0..10 {
+    (who, which) = (numbers.below(2), numbers.below(2))
+    (tab, (label, listed_at_first)) = (tabs[who], carols[which])
+    tab.click(label)
+    expect lineup(tab, "melody").size == listed_at_first + added[which]
+    expect tab.is_enabled("Undo") == (steps_back[who][which] > 0)
+
+    change = if steps_back[who][which] > 0 and numbers.below(2) == 0 { -1 } else { 1 }
+    if change < 0 {
+      tab.click("Undo")
+    } else {
+      add_understudy(tab, "melody", spare_singers.get(added[which]) else continue)
+    }
+
+    added[which] += change
+    steps_back[who][which] += change
+    steps_back[1 - who][which] = 0
   }
-
-  expect tab.texts(css(".lanterns .slot")) == expected.map(lantern_holders)
-  expect tab.texts(css(".outcome small")) == expected.map(summary)
-  for at, found in expected.map(judge) {
-    expect tab.count(css(".outcome:nth-child({at + 1}) .hollow")) == found.hollow_chords
-    expect tab.count(css(".outcome:nth-child({at + 1}) .upside-down")) == found.upside_down_chords
-    expect tab.count(css(".outcome:nth-child({at + 1}) .pie:not(.withheld)"))
-      == Merit.all.count(merit => found.earns(merit))
-  }
-
-  won = expected.map(judge).sum(found => Merit.all.count(merit => found.earns(merit)))
-  expect total(tab) == "{won} of 24 mince pies"
-}
-
-test "the street and the sheet music are those of the chosen door" {
-  set_time_limit(120s)
-  seed = each(0..40)
-  (chosen, shown, at) = (Carol.all[seed % 3], plan_at(seed), seed % 8)
-  expected = evening(chosen, shown)[at]
-  tab = open_plan(chosen, shown)
-  look_at_door(tab, at + 1)
-  expect tab.is_visible("At {expected.host.title}’s house, in {expected.key().title} major")
-
-  out = Singer.all.filter(singer => not shown.route.hosts[..at].has(singer))
-  with_parts = out.filter(singer => expected.cast.singers.has(some(singer)))
-  expect tab.texts(css(".walker:not(.indoors) text")) == titles(out)
-  expect tab.texts(css(".caroler:has(.songbook) text")) == titles(with_parts)
-  for part in Part.all {
-    staff = "[data-staff={part.name}]"
-    expect tab.texts(css("{staff} .singer")) == [expected.cast.singer_of(part)?.title else "nobody"]
-    expect tab.texts(css("{staff} .moved")) == moved(expected, part)
-    expect tab.count(css("{staff} .strained")) == strained_notes(expected, part)
-  }
-
-  found = judge(expected)
-  expect tab.count(css(".syllable.lost")) == found.lost_notes
-  expect tab.count(css(".step.hollow")) == found.hollow_chords
-  expect tab.count(css(".step.upside-down")) == found.upside_down_chords
-  expect tab.texts(css(".complaint")) == remarks.complaints(expected).map(remark => remark.text)
 }

@@ -1,11 +1,9 @@
 // What the sheet music prints, and how it follows the singing.
 import test_tabs { BoundingBox, BrowserTab, becomes_true, css, open_tab, wait }
-import ../page_helpers { look_at_door }
+import ../page_helpers { flawless_deck, look_at_door }
 import ../rules/carols { Carol }
 
 with test_tabs
-
-const flawless_deck = "/?carol=deck&plan=BFHGADEC-C-HG-DE-FE-A"
 
 fn sheet_box(tab: BrowserTab) -> BoundingBox { tab.bounding_box(css(".sheet")) }
 
