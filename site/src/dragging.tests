@@ -1,29 +1,9 @@
+// Dragging a house, in the route's list or along the street, and what ends a drag of any kind.
 import test_tabs { BrowserTab, css, open_blank_tab, open_tab, wait }
-import ./page_helpers { lineup, route }
+import ./page_helpers { choose_lead, lineup, route, row, shift }
 import ./rules/carols { Carol }
 
 with test_tabs
-
-test "a house that's held while the carol changes moves in neither carol" {
-  tab = open_tab("/")
-  tab.point_at(css(".street svg"), 550.0, 130.0)
-  tab.pointer_down()
-  for x in [700.0, 850.0] { tab.point_at(css(".street svg"), x, 130.0) }
-  expect tab.count(css(".held")) == 1
-  tab.press("shift+tab")
-  tab.press("right")
-  tab.pointer_up()
-  expect tab.texts(css("[role=tab][aria-selected=true]")) == ["Deck the Halls tricky"]
-  expect route(tab) == "CAEBDFGH" and tab.is_disabled("Undo")
-  tab.click("Jingle Bells gentle")
-  expect route(tab) == "BADCFGEH" and tab.is_disabled("Undo")
-
-  tab.point_at(css(".street svg"), 550.0, 130.0)
-  tab.pointer_down()
-  for x in [700.0, 850.0] { tab.point_at(css(".street svg"), x, 130.0) }
-  tab.pointer_up()
-  expect route(tab) == "BDCFAGEH"
-}
 
 // Each thing that can be dragged, with a point on it and how far across it's taken.
 table Piece | area: Str                    | x: F64 | y: F64 | to_x: F64 {
@@ -82,6 +62,64 @@ const same_plans = `{"codes":{"jingle":"ABCDEFGH-BCEG-H-D-F-A","deck":"ABCDEFGH-
 
 fn is_as_saved(tab: BrowserTab) -> Bool {
   route(tab) == "ABCDEFGH" and lineup(tab, "melody") == ["Bea", "Cleo", "Eli", "Gus"]
+}
+
+test "a house is dragged along the route, and takes its key with it" {
+  tab = open_tab("/")
+  tab.drag("Move Bea’s house", "Move Cleo’s house")
+  expect route(tab) == "ADCBFGEH"
+  expect tab.texts(css(".route small"))[..4] == ["in A♭", "in E", "in F", "in G"]
+  expect row(tab, "melody")[3].starts_with("Bea")
+}
+
+test "a house that's pushed past the end of the route is the last stop" {
+  tab = open_tab("/")
+  shift(tab, "Bea’s house", 9)
+  expect route(tab) == "ADCFGEHB"
+}
+
+test "a move that's called off changes nothing" {
+  tab = open_tab("/")
+  tab.press_in("Move Bea’s house", "enter")
+  tab.press("right")
+  tab.press("escape")
+  choose_lead(tab, "melody", "bea")
+  expect route(tab) == "BADCFGEH" and tab.is_disabled("Undo")
+}
+
+test "a house in the picture can be dragged along the street, unless Escape calls that off" {
+  is_called_off = each(false, true)
+  tab = open_tab("/")
+  tab.point_at(css(".street svg"), 550.0, 130.0)
+  tab.pointer_down()
+  tab.point_at(css(".street svg"), 700.0, 130.0)
+  tab.point_at(css(".street svg"), 890.0, 130.0)
+  expect route(tab) == "BADCFGEH" and tab.count(css(".held")) == 1
+  if is_called_off { tab.press("escape") }
+  tab.pointer_up()
+  expect route(tab) == if is_called_off { "BADCFGEH" } else { "BDCFAGEH" }
+  expect tab.count(css(".held")) == 0 and tab.is_visible("At Bea’s house, in G major")
+}
+
+test "a house that's held while the carol changes moves in neither carol" {
+  tab = open_tab("/")
+  tab.point_at(css(".street svg"), 550.0, 130.0)
+  tab.pointer_down()
+  for x in [700.0, 850.0] { tab.point_at(css(".street svg"), x, 130.0) }
+  expect tab.count(css(".held")) == 1
+  tab.press("shift+tab")
+  tab.press("right")
+  tab.pointer_up()
+  expect tab.texts(css("[role=tab][aria-selected=true]")) == ["Deck the Halls tricky"]
+  expect route(tab) == "CAEBDFGH" and tab.is_disabled("Undo")
+  tab.click("Jingle Bells gentle")
+  expect route(tab) == "BADCFGEH" and tab.is_disabled("Undo")
+
+  tab.point_at(css(".street svg"), 550.0, 130.0)
+  tab.pointer_down()
+  for x in [700.0, 850.0] { tab.point_at(css(".street svg"), x, 130.0) }
+  tab.pointer_up()
+  expect route(tab) == "BDCFAGEH"
 }
 
 test "turning to another carol ends any drag and changes no plan, even after turning back" {

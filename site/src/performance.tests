@@ -17,6 +17,8 @@ FakeSpeaker is Speaker {
 
 fn caption(tab: BrowserTab) -> Text { tab.texts(css(".caption")).join("") }
 
+fn before_the_carol(sound: Stereo) -> List<F64> { sound.left[..samples_in(1.9)] }
+
 // In Jingle Bells, an eighth note lasts 0.197 seconds, and a visit 9.72.
 test "the words and the score follow the singing" {
   tab = open_tab("/")
@@ -143,8 +145,6 @@ test "the sound is that of the plan on the screen" {
   strengths = Speaker.play.calls.map(call => strength_of(71, call.args.sound.left, 6.7, 7.0))
   expect strengths.size == 2 and strengths[0] > 0.03 and strengths[1] < 0.005
 }
-
-fn before_the_carol(sound: Stereo) -> List<F64> { sound.left[..samples_in(1.9)] }
 
 test "the hum is the same for one door as in the evening, and is that of the leader on the screen" {
   set_time_limit(120s)

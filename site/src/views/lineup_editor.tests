@@ -1,6 +1,7 @@
+// Choosing a part's lead, understudies and octaves, and the range marks in those menus.
 import test_tabs { BrowserTab, css, open_blank_tab, open_tab }
 import ../page_helpers {
-  add_understudy, choose_lead, choose_octave, lineup, octaves, open_octaves, shift, total,
+  add_understudy, choose_lead, choose_octave, lineup, octaves, open_octaves, row, shift, total,
 }
 import ../rules/carols { Carol }
 import ../rules/helpers { shuffled_plan_with_octaves }
@@ -11,6 +12,37 @@ with test_tabs
 fn link(melody: Str) -> Text { "/?carol=deck&plan=ABCDEFGH-{melody}-H-D-F-A" }
 
 fn marks(tab: BrowserTab, choice: Str) -> Text { tab.texts(css("[{choice}] i")).join("") }
+
+// In the menu that's open, every row has its eight marks where the first row has.
+fn expect_straight_columns(tab: BrowserTab, rows: Int) {
+  places = tab.bounding_boxes(css(".fit i")).map(mark => mark.x)
+  expect places == List.filled_by(8 * rows, at => places[at % 8])
+}
+
+test "adding and removing an understudy changes who sings" {
+  tab = open_tab("/")
+  add_understudy(tab, "melody", "eli")
+  expect lineup(tab, "melody") == ["Bea", "Cleo", "Finn", "Eli"]
+  expect row(tab, "melody")[5..] == ["Eli too high", "Eli", "no tune"]
+  expect row(tab, "alto")[5] == "unsung"
+  tab.click("Remove Cleo from the melody")
+  expect row(tab, "melody")[1].starts_with("Finn") and row(tab, "tenor")[1] == "vacant"
+  expect tab.is_focused("Add an understudy for the melody")
+}
+
+test "understudies are asked in the order that they're put in" {
+  tab = open_tab("/")
+  shift(tab, "Finn as melody understudy", -1)
+  expect lineup(tab, "melody") == ["Bea", "Finn", "Cleo"]
+  expect row(tab, "melody")[1].starts_with("Finn")
+}
+
+test "choosing another part's lead swaps the two" {
+  tab = open_tab("/")
+  choose_lead(tab, "melody", "ada")
+  expect lineup(tab, "melody") == ["Ada", "Cleo", "Finn"]
+    and lineup(tab, "descant") == ["Bea", "Hugo"]
+}
 
 test "an octave is chosen for a lead or an understudy, and shows in the lineup" {
   tab = open_tab(link("BCGH"))
@@ -41,24 +73,6 @@ test "an octave is chosen by touch" {
   expect not tab.overflows_horizontally(css(".floating-panel"))
   tab.tap(css("[data-octave=down]"))
   expect total(tab) == "12 of 24 mince pies"
-}
-
-test "each of the three octaves has its range marks" {
-  tab = open_tab(link("BCGH"))
-  open_octaves(tab, "melody", "Gus")
-  expect Octave.all.map(octave => marks(tab, "data-octave={octave.name}"))
-    == ["✕✕✕✕✕✕✕·", "✕✕✕✕✕✕✕·", "✕✓✓✓✓✓✕·"]
-}
-
-test "the singers' menus mark each one's range at their own octave in that part" {
-  tab = open_tab(link("BCGd"))
-  tab.click("Melody lead: Bea")
-  expect marks(tab, "data-singer=gus") == "✕✓✓✓✓✓✕·"
-    and marks(tab, "data-singer=cleo") == "✓✓✓·····"
-  expect tab.texts(css(".candidate em")) == ["an octave down"]
-  tab.press("escape")
-  tab.click("Add an understudy for the tenor")
-  expect marks(tab, "data-singer=gus") == "✕✓✓✓✓✓✓·" and tab.count(css(".candidate em")) == 0
 }
 
 test "an octave follows its singer for as long as they're listed, and comes back with an undo" {
@@ -116,10 +130,29 @@ test "three understudies make a row no taller than one with none" {
     <= tab.bounding_box(css("[data-part=alto] .lineup")).height
 }
 
-// In the menu that's open, every row has its eight marks where the first row has.
-fn expect_straight_columns(tab: BrowserTab, rows: Int) {
-  places = tab.bounding_boxes(css(".fit i")).map(mark => mark.x)
-  expect places == List.filled_by(8 * rows, at => places[at % 8])
+test "the menu offers those who aren't listed, and shows where each is in range" {
+  tab = open_tab("/")
+  tab.click("Add an understudy for the bass")
+  expect tab.texts(css(".candidate b")) == ["Ada", "Bea", "Cleo", "Dot", "Eli", "Finn", "Hugo"]
+  expect tab.texts(css("[data-singer=finn] i")).join("") == "✕✓✕✕✓···"
+}
+
+test "each of the three octaves has its range marks" {
+  tab = open_tab(link("BCGH"))
+  open_octaves(tab, "melody", "Gus")
+  expect Octave.all.map(octave => marks(tab, "data-octave={octave.name}"))
+    == ["✕✕✕✕✕✕✕·", "✕✕✕✕✕✕✕·", "✕✓✓✓✓✓✕·"]
+}
+
+test "the singers' menus mark each one's range at their own octave in that part" {
+  tab = open_tab(link("BCGd"))
+  tab.click("Melody lead: Bea")
+  expect marks(tab, "data-singer=gus") == "✕✓✓✓✓✓✕·"
+    and marks(tab, "data-singer=cleo") == "✓✓✓·····"
+  expect tab.texts(css(".candidate em")) == ["an octave down"]
+  tab.press("escape")
+  tab.click("Add an understudy for the tenor")
+  expect marks(tab, "data-singer=gus") == "✕✓✓✓✓✓✓·" and tab.count(css(".candidate em")) == 0
 }
 
 test "the chosen lead's marks are in the same columns as everyone else's" {
