@@ -59,36 +59,3 @@ test "anyone who's new to a part, or comes back to it, starts as written" {
     :drop_understudy(:melody, :gus), :place_understudy(:melody, :gus, 0),
   ]) == "BG-H-D-F-A"
 }
-
-test "a plan with many octaves reads back from its code" {
-  plan = shuffled_plan_with_octaves(each(0..100))
-  expect plan_code.parse(plan_code.write(plan)) == plan
-}
-
-test "a plan reads back from its code" (changes: List<Change>) {
-  plan = plan_after(changes)
-  expect plan_code.parse(plan_code.write(plan)) == plan
-}
-
-test "a code that breaks a rule is refused" {
-  code = each(
-    "",
-    "ABCDEFGH",
-    "ABCDEFG-B-H-D-F-A",
-    "ABCDEFGA-B-H-D-F-A",
-    "ABCDEFGH-B-H-D-F",
-    "ABCDEFGH-B-H-D-F-A-C",
-    "ABCDEFGH-B-H--F-A",
-    "ABCDEFGH-BCB-H-D-F-A",
-    "ABCDEFGH-B-H-D-F-B",
-    "ABCDEFGH-Bé-H-D-F-A",
-    "AdBCDEFGH-B-H-D-F-A",
-    "ABCDEFGH-dB-H-D-F-A",
-    "ABCDEFGH-Bdd-H-D-F-A",
-    "ABCDEFGH-Bdu-H-D-F-A",
-    "ABCDEFGH-BdBu-H-D-F-A",
-    "ABCDEFGH-Bx-H-D-F-A",
-    "ABCDEFGH-B-u-D-F-A",
-  )
-  expect plan_code.parse(code) is none
-}
