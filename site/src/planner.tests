@@ -1,7 +1,9 @@
 // Turning to a carol, undo, and saving, in one tab and in two.
 import random
 import test_tabs { css, open_blank_tab, open_tab }
-import ./page_helpers { add_understudy, flawless_deck, lineup, octaves, route, row, shift, total }
+import ./page_helpers {
+  add_understudy, flawless_deck, lineup, look_at_door, octaves, route, row, shift, total,
+}
 
 with test_tabs
 
@@ -16,6 +18,19 @@ test "each carol has its own plan and keys" {
   expect total(tab) == "12 of 24 mince pies"
 }
 
+test "an edit keeps the chosen door, and turning to a carol shows its first" {
+  tab = open_tab("/")
+  heading = css(".report .eyebrow, .report h2")
+  look_at_door(tab, 3)
+  expect tab.texts(heading) == ["Door 3", "At Dot’s house, in E major"]
+  tab.click("Remove Cleo from the melody")
+  expect tab.texts(heading) == ["Door 3", "At Dot’s house, in E major"]
+  tab.click("Deck the Halls tricky")
+  expect tab.texts(heading) == ["Door 1", "At Cleo’s house, in D major"]
+  tab.click("Jingle Bells gentle")
+  expect tab.texts(heading) == ["Door 1", "At Bea’s house, in G major"]
+}
+
 test "each carol has its own undo and redo" {
   tab = open_tab("/")
   shift(tab, "Hugo’s house", -2)
@@ -27,6 +42,17 @@ test "each carol has its own undo and redo" {
   expect route(tab) == "BADCFGEH" and tab.is_disabled("Undo")
   tab.click("Redo")
   expect route(tab) == "BADCFHGE" and tab.is_disabled("Redo")
+}
+
+test "an edit after an undo takes the place of what was undone" {
+  tab = open_tab("/")
+  tab.click("Remove Cleo from the melody")
+  tab.click("Undo")
+  expect tab.is_enabled("Redo")
+  tab.click("Remove Finn from the melody")
+  expect lineup(tab, "melody") == ["Bea", "Cleo"] and tab.is_disabled("Redo")
+  tab.click("Undo")
+  expect lineup(tab, "melody") == ["Bea", "Cleo", "Finn"] and tab.is_disabled("Undo")
 }
 
 test "the keyboard undoes and redoes" {

@@ -137,6 +137,13 @@ test "the menu offers those who aren't listed, and shows where each is in range"
   expect tab.texts(css("[data-singer=finn] i")).join("") == "✕✓✕✕✓···"
 }
 
+test "the menu offers nobody once everyone is listed" {
+  tab = open_tab("/?carol=deck&plan=ABCDEFGH-ABCDEFGH-H-D-F-B")
+  tab.click("Add an understudy for the melody")
+  expect tab.is_visible("Everyone is listed already.")
+  expect tab.count(css(".candidate, [role=menuitem]")) == 0
+}
+
 test "each of the three octaves has its range marks" {
   tab = open_tab(link("BCGH"))
   open_octaves(tab, "melody", "Gus")

@@ -62,6 +62,15 @@ test "the sheet music has a time signature, and names each judged chord in the h
   expect tab.count(css(".chord")) == 0
 }
 
+test "the sheet says how a moved line is printed, at just the doors that have one" {
+  tab = open_tab("/?carol=deck&plan=ABCDEFGH-BCGdH-H-D-F-A")
+  for number in 1..=8 {
+    look_at_door(tab, number)
+    expect tab.is_visible("A line that’s sung an octave away is printed as written.")
+      == (4 <= number <= 7)
+  }
+}
+
 test "on a phone, the last note of a door is in view when it's sung" {
   set_time_limit(120s)
   tab = open_tab(flawless_deck)
