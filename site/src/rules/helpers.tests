@@ -4,8 +4,13 @@ import ./music { Octave }
 import ./plan { Change, Lineup, Plan }
 import ./plan_code
 import ./route { Route }
+import ./visit { Visit }
 
 pub fn plan_of(code: Str) -> Plan { plan_code.parse(code) else panic("{code} isn't a plan") }
+
+// The fifth house is Bea's, with Bea, Finn, Gus and Hugo still out. In its key of G, "Jingle bells"
+// is B B B, B B B, B D G A B. Its chords are G G G, Em Em Em, G G C, a passing note, and G.
+pub fn fifth_door(lineups: Str) -> Visit { Visit(:jingle, plan_of("ACDEBFGH-{lineups}"), 4) }
 
 // Every plan can be reached from this one by changes, so generated changes make varied plans.
 pub fn plan_after(changes: [Change]) -> Plan {

@@ -1,14 +1,8 @@
 import ./presets
-import ./helpers { plan_of, shuffled_plan, shuffled_plan_with_octaves }
-
-// The fifth house is Bea's, with Bea, Finn, Gus and Hugo still out. In its key of G, "Jingle bells"
-// has the chords G G G, Em Em Em, G G C, a passing note, and G.
-fn at_fifth_door(lineups: Str) -> Verdict {
-  judge(Visit(:jingle, plan_of("ACDEBFGH-{lineups}"), 4))
-}
+import ./helpers { fifth_door, plan_of, shuffled_plan, shuffled_plan_with_octaves }
 
 test "the melody alone has a hollow chord on each of its ten judged notes" {
-  found = at_fifth_door("B-C-D-E-A")
+  found = judge(fifth_door("B-C-D-E-A"))
   expect (found.lost_notes, found.hollow_chords) == (0, 10)
   expect found.neglected == [:bass, :alto, :tenor, :descant]
   expect Merit.all.filter(merit => found.earns(merit)) == [:tune, :ease]
@@ -16,11 +10,11 @@ test "the melody alone has a hollow chord on each of its ten judged notes" {
 
 test "melody and bass are hollow just where neither has the third" {
   // That's under the three B's of E minor, the D of G major and the G of C major.
-  expect at_fifth_door("B-H-D-E-A").hollow_chords == 5
+  expect judge(fifth_door("B-H-D-E-A")).hollow_chords == 5
 }
 
 test "a note that's out of reach is lost from the tune" {
-  found = at_fifth_door("F-H-D-G-A")
+  found = judge(fifth_door("F-H-D-G-A"))
   expect found.lost_notes == 10
   expect found.strains.first()
     == Strain { singer: :finn, part: :melody, reach: :too_high, notes: 10 }
@@ -28,12 +22,12 @@ test "a note that's out of reach is lost from the tune" {
 
 test "a note that's out of reach fills no chord" {
   // The alto has the five thirds that melody and bass lack. Gus reaches only the last note's D.
-  expect at_fifth_door("B-H-F-E-A").hollow_chords == 1
-  expect at_fifth_door("B-H-G-E-A").hollow_chords == 5
+  expect judge(fifth_door("B-H-F-E-A")).hollow_chords == 1
+  expect judge(fifth_door("B-H-G-E-A")).hollow_chords == 5
 }
 
 test "a vacant part isn't held against a choir in which everyone is singing" {
-  expect at_fifth_door("B-H-F-G-A").neglected == []
+  expect judge(fifth_door("B-H-F-G-A")).neglected == []
 }
 
 test "silence earns nothing, even at the last door" {

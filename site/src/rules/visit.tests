@@ -1,7 +1,4 @@
-import ./helpers { plan_of }
-
-// The fifth house is Bea's, which asks for G. "Jingle bells" there is B B B, B B B, B D G A B.
-fn fifth_door(lineups: Str) -> Visit { Visit(:jingle, plan_of("ACDEBFGH-{lineups}"), 4) }
+import ./helpers { fifth_door, plan_of }
 
 test "a singer sings their part in the house's key" {
   notes = fifth_door("B-H-D-F-A").notes_of(:bea)

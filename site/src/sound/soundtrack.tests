@@ -1,29 +1,17 @@
 import ../rules/carols { Carol }
 import ../rules/choir { Door, door_count }
-import ../rules/helpers { plan_after, plan_of }
+import ../rules/helpers { fifth_door, plan_after, plan_of }
 import ../rules/plan { Change }
 import ../rules/presets
 import ./listening { impurity, loudness_of, peak, strength_of }
 
-// The fifth house asks for G, and its line ends on a chord of a whole bar, from 6.6 to 8.2 seconds.
+// The line at the fifth door ends on a chord of a whole bar, from 6.6 to 8.2 seconds.
 fn last_chord_has(lineups: Str, pitch: Int) -> Bool {
-  sound = render(Visit(:jingle, plan_of("ACDEBFGH-{lineups}"), 4)).left
+  sound = render(fifth_door(lineups)).left
   List
       .filled_by(4, at => 6.7 + 0.3 * F64(at))
       .sum(from => strength_of(pitch, sound, from, from + 0.3))
     > 0.03
-}
-
-test "a part is heard at its pitch, and isn't once its singer has gone home" {
-  // The melody ends on B4, the bass on G3 and the alto on D4.
-  expect last_chord_has("B-C-D-E-A", 71) and not last_chord_has("C-B-D-E-A", 71)
-  expect last_chord_has("B-H-D-E-A", 55) and not last_chord_has("B-C-D-E-A", 55)
-  expect last_chord_has("B-H-F-E-A", 62) and not last_chord_has("B-H-D-E-A", 62)
-}
-
-test "nothing is heard of a verse when nobody has a part" {
-  sound = render(Visit(:jingle, plan_of("ABCDEFGH-A-B-C-D-E"), 5)).left
-  expect peak(sound[samples_in(3.0)..samples_in(9.0)]) < 0.0001
 }
 
 // A singer's voice as it's heard in a choir of five, at the second door. It's the difference that
@@ -43,6 +31,70 @@ fn voice_in_choir(carol: Carol, singer: Singer, part: Part) -> (Visit, Stereo) {
   left = List.filled_by(choir.left.size, at => choir.left[at] - others.left[at])
   right = List.filled_by(choir.right.size, at => choir.right[at] - others.right[at])
   (visit, Stereo { left, right })
+}
+
+// The leader's hum if they're out and can reach it, or else the pipe, at its volume in the mix.
+fn plain_keynote(visit: Visit) -> List<F64> {
+  (leader, note) = (visit.leader, 60 + visit.carol.key_for(visit.host).semitones)
+  for pitch in [note, note + 12, note - 12] {
+    if visit.present.has(leader) and leader.lowest <= pitch <= leader.highest {
+      return voice.hum(leader, pitch).map(sample => 0.12 * sample)
+    }
+  }
+
+  effects.pitch_pipe(note).map(sample => 0.06 * sample)
+}
+
+// The house's keynote, the singers' voices and their echoes on one side, added up a part at a time.
+fn plain_side(visit: Visit, length: Int, side: F64, delays: [Int]) -> List<F64> {
+  var sound = List.filled(length, 0.0)
+  for at, sample in plain_keynote(visit) { sound[samples_in(1.2) + at] = 0.5.sqrt() * sample }
+  for part in Part.all {
+    singer = visit.cast.singer_of(part) else continue
+    gain = placing(part).volume * (0.5 + 0.5 * side * placing(part).side).sqrt()
+    sung = voice.sing(singer, visit.notes_of(singer), 30.0 / F64(visit.carol.tempo))
+    for at, sample in sung { sound[samples_in(1.9) + at] += gain * sample }
+  }
+
+  effects.add_echoes(edit sound, delays)
+  sound
+}
+
+// The delays are written out again here, so that a slip in `render`'s own would show.
+fn plain_choir(visit: Visit, length: Int) -> Stereo {
+  Stereo {
+    left: plain_side(visit, length, -1.0, [709, 887, 1063, 1327]),
+    right: plain_side(visit, length, 1.0, [761, 929, 1129, 1259]),
+  }
+}
+
+// The footsteps have died away by the first note, at 1.9 seconds.
+fn expect_only_the_choir(visit: Visit) {
+  mix = render(visit)
+  plain = plain_choir(visit, mix.left.size)
+
+  // A choir that would come too near to clipping is made softer, by the same amount throughout.
+  gain = min(1.0, 0.98 / max(peak(plain.left), peak(plain.right)))
+  for (heard, expected) in [(mix.left, plain.left), (mix.right, plain.right)] {
+    extra = List.filled_by(heard.size, at => heard[at] - gain * expected[at])
+    expect peak(extra[samples_in(1.9)..samples_in(schedule.door_shuts(visit))]) < 0.0001
+
+    // The singing is over before the host's door shuts, and all is quiet before the next visit.
+    expect peak(expected[samples_in(schedule.door_shuts(visit))..]) < 0.0001
+    expect peak(heard[heard.size - 100..]) < 0.005 and peak(heard) < 1.0
+  }
+}
+
+test "a part is heard at its pitch, and isn't once its singer has gone home" {
+  // The melody ends on B4, the bass on G3 and the alto on D4.
+  expect last_chord_has("B-C-D-E-A", 71) and not last_chord_has("C-B-D-E-A", 71)
+  expect last_chord_has("B-H-D-E-A", 55) and not last_chord_has("B-C-D-E-A", 55)
+  expect last_chord_has("B-H-F-E-A", 62) and not last_chord_has("B-H-D-E-A", 62)
+}
+
+test "nothing is heard of a verse when nobody has a part" {
+  sound = render(Visit(:jingle, plan_of("ABCDEFGH-A-B-C-D-E"), 5)).left
+  expect peak(sound[samples_in(3.0)..samples_in(9.0)]) < 0.0001
 }
 
 test "anyone in any part is heard on both sides, singing its notes one at a time" {
@@ -74,51 +126,6 @@ test "anyone in any part is heard on both sides, singing its notes one at a time
         expect moments.all(at => impurity(written + 12, written + 12, sound, at) > 0.2)
       }
     }
-  }
-}
-
-// The leader's hum if they're out and can reach it, or else the pipe, at its volume in the mix.
-fn plain_keynote(visit: Visit) -> List<F64> {
-  (leader, note) = (visit.leader, 60 + visit.carol.key_for(visit.host).semitones)
-  for pitch in [note, note + 12, note - 12] {
-    if visit.present.has(leader) and leader.lowest <= pitch <= leader.highest {
-      return voice.hum(leader, pitch).map(sample => 0.12 * sample)
-    }
-  }
-
-  effects.pitch_pipe(note).map(sample => 0.06 * sample)
-}
-
-// The house's keynote, the singers' voices and their echoes on one side, added up a part at a time.
-fn plain_choir(visit: Visit, length: Int, side: F64, delays: [Int]) -> List<F64> {
-  var sound = List.filled(length, 0.0)
-  for at, sample in plain_keynote(visit) { sound[samples_in(1.2) + at] = 0.5.sqrt() * sample }
-  for part in Part.all {
-    singer = visit.cast.singer_of(part) else continue
-    gain = placing(part).volume * (0.5 + 0.5 * side * placing(part).side).sqrt()
-    sung = voice.sing(singer, visit.notes_of(singer), 30.0 / F64(visit.carol.tempo))
-    for at, sample in sung { sound[samples_in(1.9) + at] += gain * sample }
-  }
-
-  effects.add_echoes(edit sound, delays)
-  sound
-}
-
-// The footsteps have died away by the first note, at 1.9 seconds.
-fn expect_only_the_choir(visit: Visit) {
-  mix = render(visit)
-  left = plain_choir(visit, mix.left.size, -1.0, [709, 887, 1063, 1327])
-  right = plain_choir(visit, mix.right.size, 1.0, [761, 929, 1129, 1259])
-
-  // A choir that would come too near to clipping is made softer, by the same amount throughout.
-  gain = min(1.0, 0.98 / max(peak(left), peak(right)))
-  for (heard, expected) in [(mix.left, left), (mix.right, right)] {
-    extra = List.filled_by(heard.size, at => heard[at] - gain * expected[at])
-    expect peak(extra[samples_in(1.9)..samples_in(schedule.door_shuts(visit))]) < 0.0001
-
-    // The singing is over before the host's door shuts, and all is quiet before the next visit.
-    expect peak(expected[samples_in(schedule.door_shuts(visit))..]) < 0.0001
-    expect peak(heard[heard.size - 100..]) < 0.005 and peak(heard) < 1.0
   }
 }
 
@@ -156,7 +163,7 @@ test "the loudest choir is turned down as a whole, and the loudest with no octav
   mix = render(visit)
   expect 0.978 < max(peak(mix.left), peak(mix.right)) < 0.981
   expect_only_the_choir(visit)
-  plain = plain_choir(visit, mix.left.size, -1.0, [709, 887, 1063, 1327])
+  plain = plain_choir(visit, mix.left.size).left
   expect (loudness_of(mix.left, 2.0, 8.0) / loudness_of(plain, 2.0, 8.0) - gain).abs() < 0.0005
 }
 
@@ -179,9 +186,8 @@ test "any leader's hum is one note on both sides, softer than their singing, and
 
   // Cleo's house asks for F.
   pitch = [77, 65, 65, 65, 65, 65, 53, 53][Int(leader)]
-  left = plain_choir(visit, mix.left.size, -1.0, [709, 887, 1063, 1327])
-  right = plain_choir(visit, mix.right.size, 1.0, [761, 929, 1129, 1259])
-  for (sound, expected) in [(mix.left, left), (mix.right, right)] {
+  plain = plain_choir(visit, mix.left.size)
+  for (sound, expected) in [(mix.left, plain.left), (mix.right, plain.right)] {
     // The pipe comes to about 0.03, and a melody to 0.12.
     expect 0.04 < loudness_of(sound, 1.25, 1.65) < 0.08
     expect loudness_of(sound, 1.15, 1.2) < 0.002
