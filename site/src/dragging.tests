@@ -21,7 +21,10 @@ fn pick_up(tab: BrowserTab, piece: Piece, grip: Grip) {
     :mouse | :press => {
       tab.point_at(area, piece.x, piece.y)
       tab.pointer_down()
-      if grip == :mouse { tab.point_at(area, piece.to_x - 20.0, piece.y) }
+      if grip == :press { return }
+
+      // The first move lifts the piece, which then has to follow the second.
+      for x in [(piece.x + piece.to_x) / 2.0, piece.to_x - 20.0] { tab.point_at(area, x, piece.y) }
     }
     :finger => {
       tab.finger_down(area, piece.x, piece.y)
@@ -35,15 +38,15 @@ fn pick_up(tab: BrowserTab, piece: Piece, grip: Grip) {
   }
 }
 
-fn put_down(tab: BrowserTab, piece: Piece, grip: Grip) {
-  area = css(piece.area)
+fn put_down(tab: BrowserTab, piece: Piece, grip: Grip, further: F64 = 0.0) {
+  (area, to_x) = (css(piece.area), piece.to_x + further)
   match grip {
     :mouse | :press => {
-      for short in [10.0, 0.0] { tab.point_at(area, piece.to_x - short, piece.y) }
+      for short in [10.0, 0.0] { tab.point_at(area, to_x - short, piece.y) }
       tab.pointer_up()
     }
     :finger => {
-      tab.finger_move(area, piece.to_x, piece.y)
+      tab.finger_move(area, to_x, piece.y)
       tab.finger_up()
     }
     :keys => tab.press_in(css("{piece.area} li:nth-child(2) .sortable-handle"), "enter")
@@ -90,35 +93,30 @@ test "a move that's called off changes nothing" {
 test "a house in the picture can be dragged along the street, unless Escape calls that off" {
   is_called_off = each(false, true)
   tab = open_tab("/")
-  tab.point_at(css(".street svg"), 550.0, 130.0)
-  tab.pointer_down()
-  tab.point_at(css(".street svg"), 700.0, 130.0)
-  tab.point_at(css(".street svg"), 890.0, 130.0)
+  pick_up(tab, :picture, :mouse)
   expect route(tab) == "BADCFGEH" and tab.count(css(".held")) == 1
   if is_called_off { tab.press("escape") }
-  tab.pointer_up()
+
+  // This is past the middle of the fifth house, which is still the nearest.
+  put_down(tab, :picture, :mouse, further: 40.0)
   expect route(tab) == if is_called_off { "BADCFGEH" } else { "BDCFAGEH" }
   expect tab.count(css(".held")) == 0 and tab.is_visible("At Bea’s house, in G major")
 }
 
 test "a house that's held while the carol changes moves in neither carol" {
   tab = open_tab("/")
-  tab.point_at(css(".street svg"), 550.0, 130.0)
-  tab.pointer_down()
-  for x in [700.0, 850.0] { tab.point_at(css(".street svg"), x, 130.0) }
+  pick_up(tab, :picture, :mouse)
   expect tab.count(css(".held")) == 1
   tab.press("shift+tab")
   tab.press("right")
-  tab.pointer_up()
+  put_down(tab, :picture, :mouse)
   expect tab.texts(css("[role=tab][aria-selected=true]")) == ["Deck the Halls tricky"]
   expect route(tab) == "CAEBDFGH" and tab.is_disabled("Undo")
   tab.click("Jingle Bells gentle")
   expect route(tab) == "BADCFGEH" and tab.is_disabled("Undo")
 
-  tab.point_at(css(".street svg"), 550.0, 130.0)
-  tab.pointer_down()
-  for x in [700.0, 850.0] { tab.point_at(css(".street svg"), x, 130.0) }
-  tab.pointer_up()
+  pick_up(tab, :picture, :mouse)
+  put_down(tab, :picture, :mouse)
   expect route(tab) == "BDCFAGEH"
 }
 

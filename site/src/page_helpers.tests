@@ -1,6 +1,14 @@
 import test_tabs { BrowserTab, css }
+import ./rules/carols { Carol }
+import ./rules/plan { Plan }
+import ./rules/plan_code
 
 pub const flawless_deck = "/?carol=deck&plan=BFHGADEC-C-HG-DE-FE-A"
+
+// This is spelled out apart from the page's own `link_to`, so that a slip there would show.
+pub fn link_for(carol: Carol, plan: Plan) -> Text {
+  "/?carol={carol.name}&plan={plan_code.write(plan)}"
+}
 
 // What the score shows for a part at each of the eight doors.
 pub fn row(tab: BrowserTab, part: Str) -> List<Text> { tab.texts(css("[data-part={part}] .slot")) }

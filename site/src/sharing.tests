@@ -1,7 +1,8 @@
 // Copying a link and opening one. The question that a link may ask is in replacing.tests.
 import test_tabs { BrowserTab, css, open_blank_tab, open_tab }
 import ./page_helpers {
-  add_understudy, flawless_deck, choose_lead, choose_octave, lineup, octaves, route, total,
+  add_understudy, flawless_deck, choose_lead, choose_octave, lineup, link_for, octaves, route,
+  total,
 }
 import ./rules/choir { Part, Singer }
 import ./rules/helpers { shuffled_plan_with_octaves }
@@ -55,7 +56,7 @@ test "a copied link opens what's on the screen, whatever the plan and however it
     for singer in Singer.all { plan.apply(:place_understudy(part, singer, seed)) }
   }
 
-  address = "/?carol={Carol.all[seed % 3].name}&plan={plan_code.write(plan)}"
+  address = link_for(Carol.all[seed % 3], plan)
   tab = open_tab(address)
   _ = copy_query(tab)
   match seed % 4 {

@@ -1,7 +1,8 @@
 // Choosing a part's lead, understudies and octaves, and the range marks in those menus.
 import test_tabs { BrowserTab, css, open_blank_tab, open_tab }
 import ../page_helpers {
-  add_understudy, choose_lead, choose_octave, lineup, octaves, open_octaves, row, shift, total,
+  add_understudy, choose_lead, choose_octave, lineup, link_for, octaves, open_octaves, row, shift,
+  total,
 }
 import ../rules/carols { Carol }
 import ../rules/helpers { shuffled_plan_with_octaves }
@@ -9,7 +10,7 @@ import ../rules/plan_code
 
 with test_tabs
 
-fn link(melody: Str) -> Text { "/?carol=deck&plan=ABCDEFGH-{melody}-H-D-F-A" }
+fn deck_with_melody(melody: Str) -> Text { "/?carol=deck&plan=ABCDEFGH-{melody}-H-D-F-A" }
 
 fn marks(tab: BrowserTab, choice: Str) -> Text { tab.texts(css("[{choice}] i")).join("") }
 
@@ -45,7 +46,7 @@ test "choosing another part's lead swaps the two" {
 }
 
 test "an octave is chosen for a lead or an understudy, and shows in the lineup" {
-  tab = open_tab(link("BCGH"))
+  tab = open_tab(deck_with_melody("BCGH"))
   expect total(tab) == "7 of 24 mince pies" and tab.count(css(".octave.moved")) == 0
   choose_octave(tab, "melody", "Gus", "down")
   expect total(tab) == "12 of 24 mince pies"
@@ -56,7 +57,7 @@ test "an octave is chosen for a lead or an understudy, and shows in the lineup" 
 }
 
 test "an octave is chosen by the keyboard, which keeps its place and moves nobody" {
-  tab = open_tab(link("BCGH"))
+  tab = open_tab(deck_with_melody("BCGH"))
   tab.press_in("Gus’s octave in the melody: as written", "enter")
   tab.press("down")
   tab.press("enter")
@@ -68,7 +69,7 @@ test "an octave is chosen by touch" {
   tab = open_blank_tab()
   tab.add_touch_screen()
   tab.resize(360, 800)
-  tab.visit(link("BCGH"))
+  tab.visit(deck_with_melody("BCGH"))
   tab.tap("Gus’s octave in the melody: as written")
   expect not tab.overflows_horizontally(css(".floating-panel"))
   tab.tap(css("[data-octave=down]"))
@@ -77,7 +78,7 @@ test "an octave is chosen by touch" {
 
 test "an octave follows its singer for as long as they're listed, and comes back with an undo" {
   set_time_limit(120s)
-  tab = open_tab(link("BCGdH"))
+  tab = open_tab(deck_with_melody("BCGdH"))
   choose_lead(tab, "melody", "gus")
   expect octaves(tab, "melody")
     == ["Gus an octave down", "Cleo as written", "Bea as written", "Hugo as written"]
@@ -96,7 +97,7 @@ test "an octave follows its singer for as long as they're listed, and comes back
 }
 
 test "an understudy is dragged into order, and takes their octave along" {
-  tab = open_tab(link("BCGdH"))
+  tab = open_tab(deck_with_melody("BCGdH"))
   tab.resize(1280, 900)
   (from, to, expected) =
     each(("Gus", "Cleo", "Bea Gus Cleo Hugo"), ("Cleo", "Hugo", "Bea Gus Hugo Cleo"))
@@ -106,7 +107,7 @@ test "an understudy is dragged into order, and takes their octave along" {
 }
 
 test "a press in an understudy's octave menu doesn't pick the understudy up" {
-  tab = open_tab(link("BCGH"))
+  tab = open_tab(deck_with_melody("BCGH"))
   tab.resize(1280, 900)
   open_octaves(tab, "melody", "Gus")
   tab.point_at(css(".hint b"), 20.0, 10.0)
@@ -124,7 +125,7 @@ test "a press in an understudy's octave menu doesn't pick the understudy up" {
 }
 
 test "three understudies make a row no taller than one with none" {
-  tab = open_tab(link("BCGdHd"))
+  tab = open_tab(deck_with_melody("BCGdHd"))
   tab.resize(each(800, 1000, 1280, 1600), 900)
   expect tab.bounding_box(css("[data-part=melody] .lineup")).height
     <= tab.bounding_box(css("[data-part=alto] .lineup")).height
@@ -145,14 +146,14 @@ test "the menu offers nobody once everyone is listed" {
 }
 
 test "each of the three octaves has its range marks" {
-  tab = open_tab(link("BCGH"))
+  tab = open_tab(deck_with_melody("BCGH"))
   open_octaves(tab, "melody", "Gus")
   expect Octave.all.map(octave => marks(tab, "data-octave={octave.name}"))
     == ["✕✕✕✕✕✕✕·", "✕✕✕✕✕✕✕·", "✕✓✓✓✓✓✕·"]
 }
 
 test "the singers' menus mark each one's range at their own octave in that part" {
-  tab = open_tab(link("BCGd"))
+  tab = open_tab(deck_with_melody("BCGd"))
   tab.click("Melody lead: Bea")
   expect marks(tab, "data-singer=gus") == "✕✓✓✓✓✓✕·"
     and marks(tab, "data-singer=cleo") == "✓✓✓·····"
@@ -185,7 +186,7 @@ test "in every menu that has marks, each door has one column, whichever row is c
   listed = plan.lineup(part).singers.size
   var buttons: List<(Text, Int)> = [(".lead", 8), (".leader .octave", 3), (".add", 8 - listed)]
   for place in 1..listed { buttons.push(("li:nth-child({place}) .octave", 3)) }
-  tab = open_tab("/?carol={Carol.all[seed % 3].name}&plan={plan_code.write(plan)}")
+  tab = open_tab(link_for(Carol.all[seed % 3], plan))
   for width in [1300, 390, 320] {
     tab.resize(width, 900)
     for (button, rows) in buttons {

@@ -1,7 +1,7 @@
 // No claim can say what a view draws, so these tests read the page back for shuffled plans, and
 // compare it with the evening whose rules are proved.
 import test_tabs { BrowserTab, css, open_tab }
-import ../page_helpers { look_at_door, row, total }
+import ../page_helpers { link_for, look_at_door, row, total }
 import ../rules/carols { Carol }
 import ../rules/choir { Part, Singer }
 import ../rules/helpers { shuffled_plan, shuffled_plan_with_octaves }
@@ -12,10 +12,6 @@ import ../rules/verdict { Merit, judge }
 import ../rules/visit { Visit, evening }
 
 with test_tabs
-
-fn open_plan(chosen: Carol, shown: Plan) -> BrowserTab {
-  open_tab("/?carol={chosen.name}&plan={plan_code.write(shown)}")
-}
 
 fn titles(singers: [Singer]) -> List<Text> { singers.map(singer => Text(singer.title)) }
 
@@ -76,7 +72,7 @@ test "the score is that of the plan's evening" {
   seed = each(0..40)
   (chosen, shown) = (Carol.all[seed % 3], plan_at(seed))
   expected = evening(chosen, shown)
-  tab = open_plan(chosen, shown)
+  tab = open_tab(link_for(chosen, shown))
   for part in Part.all {
     expect row(tab, part.name) == expected.map(visit => cell(visit, part))
     expect tab.count(css("[data-part={part.name}] .strained"))
@@ -101,7 +97,7 @@ test "the street and the sheet music are those of the chosen door" {
   seed = each(0..40)
   (chosen, shown, at) = (Carol.all[seed % 3], plan_at(seed), seed % 8)
   expected = evening(chosen, shown)[at]
-  tab = open_plan(chosen, shown)
+  tab = open_tab(link_for(chosen, shown))
   look_at_door(tab, at + 1)
   expect tab.is_visible("At {expected.host.title}’s house, in {expected.key().title} major")
 

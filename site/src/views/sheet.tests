@@ -1,7 +1,8 @@
 // What the sheet music prints, and how it follows the singing.
 import test_tabs { BoundingBox, BrowserTab, becomes_true, css, open_tab, wait }
-import ../page_helpers { flawless_deck, look_at_door }
+import ../page_helpers { flawless_deck, link_for, look_at_door }
 import ../rules/carols { Carol }
+import ../rules/helpers { plan_of }
 
 with test_tabs
 
@@ -126,7 +127,7 @@ test "the sung note is in view at any door, though the sheet is pushed or the sc
   set_time_limit(120s)
   seed = each(0..6)
   (carol, door, width) = (Carol.all[seed % 3], 7 - seed, 320 + 60 * seed)
-  tab = open_tab("/?carol={carol.name}&plan=ABCDEFGH-B-H-D-F-A")
+  tab = open_tab(link_for(carol, plan_of("ABCDEFGH-B-H-D-F-A")))
   tab.set_frame_rate(20)
   tab.resize(width, 800)
   look_at_door(tab, door + 1)
