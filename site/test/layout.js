@@ -8,6 +8,7 @@
   navigator.clipboard.writeText = () => Promise.reject(new DOMException("", "NotAllowedError"))
   document.execCommand = () => false
 
+  // Boxes are rounded, so those that only touch may seem to overlap by this many pixels.
   const slack = 0.5
 
   // Controls, houses and cells.
@@ -46,23 +47,25 @@
     }
   }
 
-  window.layoutFaults = () => {
+  function faults() {
     const page = document.documentElement
     const screen = { left: 0, right: page.clientWidth }
-    const faults = page.scrollWidth > page.clientWidth ? [`The page is ${page.scrollWidth} wide.`] : []
+    const found = page.scrollWidth > page.clientWidth ? [`The page is ${page.scrollWidth} wide.`] : []
     for (const root of [document.body, ...document.querySelectorAll(popups)]) {
       const drawn = [...pieces(root)].filter(({ box }) => box.right > box.left)
       drawn.forEach(({ node, name, box }, at) => {
         const holder = node.parentElement.closest(`${things}, ${popups}`)
         const isInOwnPopup = node.parentElement.closest(popups) === root
-        if (holder && !holds(holder.getBoundingClientRect(), box)) faults.push(`${name} spills out of ${nameOf(holder)}.`)
-        if ((isInOwnPopup || !node.parentElement.closest(scrolled)) && !holds(screen, box)) faults.push(`${name} is off the screen.`)
+        if (holder && !holds(holder.getBoundingClientRect(), box)) found.push(`${name} spills out of ${nameOf(holder)}.`)
+        if ((isInOwnPopup || !node.parentElement.closest(scrolled)) && !holds(screen, box)) found.push(`${name} is off the screen.`)
         for (const earlier of drawn.slice(0, at)) {
-          if (covers(box, earlier.box) && !earlier.node.contains(node)) faults.push(`${name} covers ${earlier.name}.`)
+          if (covers(box, earlier.box) && !earlier.node.contains(node)) found.push(`${name} covers ${earlier.name}.`)
         }
       })
     }
 
-    return [...new Set(faults)]
+    return [...new Set(found)]
   }
+
+  window.layout = { holds, covers, faults }
 })()

@@ -25,18 +25,18 @@ PLANS = [
 
 MORE = "[aria-label=More]"
 
-# Boxes are rounded, so those that only touch may seem to overlap by this many pixels.
-SLACK = 0.5
-
 
 class Box(collections.namedtuple("Box", "left top right bottom")):
+    """Boxes are compared by layout.js, so that every test here has the same slack."""
+
     def holds(self, other):
-        return self.left - SLACK <= other.left and other.right <= self.right + SLACK
+        return self.compare("holds", other)
 
     def covers(self, other):
-        across = min(self.right, other.right) - max(self.left, other.left)
-        down = min(self.bottom, other.bottom) - max(self.top, other.top)
-        return across > SLACK and down > SLACK
+        return self.compare("covers", other)
+
+    def compare(self, question, other):
+        return tab.run(f"layout.{question}({json.dumps(self._asdict())}, {json.dumps(other._asdict())})")
 
 
 def has(selector):
@@ -141,7 +141,7 @@ def screens():
 
 
 def expect_no_faults(*case):
-    faults = tab.run("layoutFaults()")
+    faults = tab.run("layout.faults()")
     assert not faults, f"{case} has {len(faults)} faults:\n" + "\n".join(faults[:10])
 
 
