@@ -2,6 +2,22 @@
 
 @palette { color: #f0b64e; gray: cool }
 
+/* The layouts, from the widest to the narrowest. Each adds to those above it, unless a rule gives two widths.
+
+   (any width)         Each lineup stands beside its row of doors, and the whole street shows.
+   (width <= 75rem)    The same, with tighter cells. "too high" goes under a singer's name.
+   (width <= 62rem)    One column. Each lineup is above its row of doors, and the street pans.
+   (width <= 44rem)    The route's houses stand closer. Only they need it, as route_editor.css explains.
+   (width <= 40rem)    A phone. Text and margins are smaller, and a house's handle is above its name.
+   (width < 22.5rem)   Less than a 360-pixel phone. The tabs wrap, and the cells are as tight as they go.
+   (width < 20rem)     Less than a 320-pixel phone. Controls wrap, and the score's doors scroll sideways.
+
+   Widths are in rem, so large text makes a screen narrow. With 24-pixel text, 360 pixels are 15rem.
+   The last two have "<", so that a phone of just that size gets the roomier layout.
+
+   A media query can't use a variable, so each view's sheet writes these widths out. test/layout.py
+   reads them from the sheets and measures the page at each. It fails if this list doesn't match. */
+
 :root {
   --font-heading: "Iowan Old Style", "Palatino Linotype", Palatino, Georgia, "Liberation Serif", serif;
   --candle: #ffd27a;
@@ -22,9 +38,10 @@ main {
   --popover: #1d264b;
   --border: #39446f;
   --muted-foreground: #a9b3d4;
+  --page-margin: 1.25rem;
   max-width: 84rem;
   margin: 0 auto;
-  padding: 0 1.25rem 3rem;
+  padding: 0 var(--page-margin) 3rem;
   background: none;
 }
 
@@ -50,20 +67,18 @@ body { background: none; }
 /* A toast may hold a link, which has no spaces to break at. */
 .toast { overflow-wrap: anywhere; }
 
-/* The street, the route and the score share these columns, so that each door lines up with its house. */
-.band { display: grid; grid-template-columns: 1fr 2fr; }
+/* The route and the score share these columns, so that each door lines up with its house. */
 .doors { display: grid; grid-template-columns: repeat(8, minmax(0, 1fr)); }
 
 .reference { display: grid; grid-template-columns: minmax(0, 1fr) minmax(0, 1.25fr); gap: 2rem 3rem; margin-top: 2rem; padding: 0 1rem; }
 .reference h2 { margin: 0 0 .75rem; font: 700 1.4rem var(--font-heading); color: var(--candle); }
 
-/* A narrow screen has each lineup above its row of doors. */
-@media (max-width: 62rem) {
-  .band, .reference { grid-template-columns: minmax(0, 1fr); }
+@media (width <= 62rem) {
+  .reference { grid-template-columns: minmax(0, 1fr); }
 }
 
-@media (max-width: 40rem) {
-  main { padding-inline: .4rem; }
+@media (width <= 40rem) {
+  main { --page-margin: .4rem; }
   .masthead { padding-inline: .5rem; }
   .masthead h1 { font-size: 1.6rem; }
   .masthead [role=tablist] { width: 100%; justify-content: space-between; gap: .5rem; }
@@ -72,7 +87,6 @@ body { background: none; }
   .reference { padding: 0 .5rem; }
 }
 
-/* Widths are in rem, so large text makes a screen narrow. With 24-pixel text, 360 pixels are 15rem. */
 @media (width < 22.5rem) {
   .masthead [role=tab] { flex: 0 1 auto; justify-content: end; white-space: normal; }
 }

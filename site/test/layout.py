@@ -4,6 +4,7 @@ import collections
 import json
 import os
 import pathlib
+import re
 import sys
 
 sys.dont_write_bytecode = True
@@ -24,6 +25,8 @@ PLANS = [
 ]
 
 MORE = "[aria-label=More]"
+
+SOURCE = pathlib.Path(__file__).resolve().parent.parent
 
 
 class Box(collections.namedtuple("Box", "left top right bottom")):
@@ -131,10 +134,26 @@ def forced_colors_draw_nothing_over_a_cross_or_a_word():
         assert not any(map(ornament.covers, kept_clear)), f"{owner['attributes']} draws over its neighbor."
 
 
+def layout_widths():
+    """Gives each width, in rem, at which a style sheet changes the layout."""
+    widths = set()
+    for sheet in [SOURCE / "style.css", *SOURCE.glob("src/**/*.css")]:
+        for query in re.findall(r"@media([^{]*width[^{]*)\{", sheet.read_text()):
+            spelling = r" \(([\d.]+rem <=? )?width <=? [\d.]+rem\) "
+            assert re.fullmatch(spelling, query), f"In {sheet.name}, write{query}as style.css lists its widths."
+            widths.update(map(float, re.findall(r"([\d.]+)rem", query)))
+    return widths
+
+
+def the_list_of_layouts_has_just_the_widths_that_are_used():
+    listed = re.findall(r"^ +\(width <=? ([\d.]+)rem\)", (SOURCE / "style.css").read_text(), re.MULTILINE)
+    assert listed and set(map(float, listed)) == layout_widths(), (listed, layout_widths())
+
+
 def screens():
     """Common widths, and the narrowest for each layout that the style sheets have."""
     for text in [16, 18, 20, 24]:
-        edges = [round(rem * text) + beyond for rem in [20, 22.5, 40, 44, 62, 75] for beyond in [0, 1]]
+        edges = [round(rem * text) + beyond for rem in layout_widths() for beyond in [0, 1]]
         for width in sorted({360, 390, 1300, *edges}):
             if width >= 360:
                 yield width, text
@@ -203,6 +222,7 @@ def with_forced_colors_each_control_draws_only_within_itself():
 judge = pathlib.Path(__file__).with_name("layout.js").read_text()
 with chromium.open_tab(os.environ["SITE"], judge) as tab:
     for test in [
+        the_list_of_layouts_has_just_the_widths_that_are_used,
         the_first_plan_fits_a_phone_with_large_text,
         forced_colors_draw_nothing_over_a_cross_or_a_word,
         nothing_is_off_the_screen_or_covered_at_any_size,

@@ -15,7 +15,7 @@
 .now { border-radius: .2rem; background: var(--candle); }
 .lost { color: var(--red-ink); text-decoration: line-through 1px; }
 
-@media (max-width: 40rem) {
+@media (width <= 40rem) {
   .caption { min-height: 3.1rem; font-size: 1.1rem; }
   .advice { font-size: 1rem; }
 }

@@ -26,6 +26,6 @@ ul { margin: 0; padding: 0; list-style: none; }
 .hear { min-width: 9.5rem; margin-top: 1.1rem; color: var(--paper); background: #1c2550; }
 .hear:hover { background: #303c78; }
 
-@media (max-width: 62rem) {
+@media (width <= 62rem) {
   .report { grid-template-columns: minmax(0, 1fr); padding: 1rem; }
 }

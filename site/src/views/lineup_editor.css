@@ -39,7 +39,7 @@ h2 { width: 4.2rem; margin: 0; font: 600 1.08rem/1.2 var(--font-heading); }
 .fit .suits { color: #0e2a1a; background: #86dca4; }
 .fit .strains { color: var(--fault); background: #ff7b861f; }
 
-@media (max-width: 75rem) {
+@media (width <= 75rem) {
   .lineup { padding-inline: .5rem .25rem; }
 }
 
@@ -48,7 +48,7 @@ h2 { width: 4.2rem; margin: 0; font: 600 1.08rem/1.2 var(--font-heading); }
   .lineup { display: flex; flex-wrap: wrap; padding-block: .3rem; }
 }
 
-@media (max-width: 40rem) {
+@media (width <= 40rem) {
   .lineup { padding-block: .25rem; }
 }
 

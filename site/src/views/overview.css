@@ -1,4 +1,7 @@
 .overview { padding: 0 0 .5rem; background: var(--card); border-radius: 0 0 1rem 1rem; }
+
+/* A band is a row's controls and then its doors, which take the two thirds that the street's houses do. */
+.band { display: grid; grid-template-columns: 1fr 2fr; }
 .band + .band { border-top: 1px solid var(--hairline); }
 
 .slot { position: relative; display: grid; min-width: 0; padding: .25rem; cursor: pointer; }
@@ -39,7 +42,7 @@
 .chords i.upside-down { flex-basis: 6px; border-radius: 0; background: #8fd3ff; clip-path: polygon(0 0, 100% 0, 50% 100%); }
 .pies { display: flex; gap: 2px; }
 
-@media (max-width: 75rem) {
+@media (width <= 75rem) {
   .voice p { flex-direction: column; line-height: 1.15; }
   .voice svg { height: 1.1rem; }
   .voice .moved { font-size: .6rem; letter-spacing: -.02em; }
@@ -49,12 +52,13 @@
   .outcome small { font-size: .66rem; }
 }
 
-@media (max-width: 62rem) {
+@media (width <= 62rem) {
+  .band { grid-template-columns: minmax(0, 1fr); }
   .band + .band { padding-bottom: .25rem; }
   .outcome { --pie-size: min(1.5rem, 3.4vw); }
 }
 
-@media (max-width: 40rem) {
+@media (width <= 40rem) {
   .slot { padding: .1rem; border-radius: .5rem; }
   .voice { padding-inline: .2rem; }
   .voice p { font-size: .72rem; }
@@ -76,6 +80,8 @@
 /* Eight doors don't fit, so they scroll sideways, while the controls above each row stay put. */
 @media (width < 20rem) {
   .overview { container-type: inline-size; overflow-x: auto; }
-  .band { width: 21.7rem; }
+
+  /* The doors get the room that they have on a screen of 22.5rem, where their cells needn't be tightened. */
+  .band { width: calc(22.5rem - 2 * var(--page-margin)); }
   .band > :global(:first-child) { position: sticky; left: 0; width: 100cqi; }
 }

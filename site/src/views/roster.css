@@ -8,7 +8,7 @@ b { color: var(--singer); }
 .range > span { position: relative; display: flex; justify-content: space-between; padding: 0 .35rem; border-radius: 1rem; color: #151226; background: var(--singer); }
 .range small { font-size: .7rem; font-weight: 700; line-height: 1.1rem; color: inherit; }
 
-@media (max-width: 40rem) {
+@media (width <= 40rem) {
   .roster :global(:is(th, td)) { padding-inline: .25rem !important; }
   .who { flex-direction: column; }
 }

@@ -6,15 +6,17 @@
 .house b { color: var(--singer); font-size: .85rem; }
 .house small { color: var(--muted-foreground); font-size: .78rem; }
 
-@media (max-width: 75rem) {
+@media (width <= 75rem) {
   .route :global(.sortable-handle) { width: 1.1rem; padding-inline: .175rem; }
 }
 
-@media (max-width: 44rem) {
+/* Just above a phone's 40rem, a house's name is still beside its handle. Where a scroll bar takes
+   room too, "Hugo’s" would spill out of its house. By 44rem there's room to spare. */
+@media (width <= 44rem) {
   .route :global(.sortable-row) { margin-inline: .1rem; }
 }
 
-@media (max-width: 40rem) {
+@media (width <= 40rem) {
   .route :global(.sortable-row) { flex-direction: column; padding: 0 0 .25rem; text-align: center; }
   .route :global(.sortable-handle) { width: 100%; height: 1.5rem; min-height: 0; padding: .375rem calc(50% - 9px); }
   .house b { font-size: .68rem; letter-spacing: -.02em; }

@@ -30,7 +30,7 @@ svg { display: block; width: 100%; margin-bottom: -1px; }
 
 @keyframes fall { to { translate: 0 var(--tile); } }
 
-@media (max-width: 62rem) {
+@media (width <= 62rem) {
   /* The picture is wider than the screen, and pans to keep the current door in the middle. */
   svg {
     --zoom: 150%;
@@ -41,7 +41,7 @@ svg { display: block; width: 100%; margin-bottom: -1px; }
   }
 }
 
-@media (max-width: 40rem) {
+@media (width <= 40rem) {
   svg { --zoom: 270%; }
 }
 
