@@ -30,7 +30,8 @@ claim before BrowserSpeaker.play(_, sound) {
 // Nothing goes around the mix or the speaker's port.
 claim never uses voice.sing except [soundtrack.render]
 claim never uses voice.hum except [soundtrack.render]
-claim never uses voice.sing_note except [voice.sing, voice.hum]
+claim never uses voice.sing_note except [voice.sing]
+claim never uses voice.intone except [voice.sing_note, voice.hum]
 claim never uses speaker.start except [BrowserSpeaker.play]
 
 // Undo doesn't outlast a reload, so nobody's own plan is replaced without their yes.

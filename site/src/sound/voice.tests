@@ -48,10 +48,17 @@ test "a voice that cracks drops by a fourth, and is still only one note" {
 test "no slide, crack or vibrato takes a voice as much as a quarter of a semitone out of range" {
   singer = each(Singer.all)
   (low, high) = (singer.lowest, singer.highest)
-  for sung in [note(0, low), note(0, low, :too_low), note(0, high), note(0, high, :too_high)] {
+  limits: List<(Int, Reach)> = [
+    (low, :comfortable),
+    (low, :too_low),
+    (high, :comfortable),
+    (high, :too_high),
+  ]
+  for (limit, reach) in limits {
+    tone = Tone { pitch: limit, reach, vowel: :ah }
     for previous_pitch in [low, high] {
       for thousandths in 0..2000 {
-        pitch = F64(sung.pitch) + bend(singer, sung, previous_pitch, F64(thousandths) / 1000.0)
+        pitch = F64(limit) + bend(singer, tone, previous_pitch, F64(thousandths) / 1000.0)
         expect F64(low) - 0.25 < pitch < F64(high) + 0.25
       }
     }

@@ -1,6 +1,6 @@
 // How a syllable colors a voice.
 
-// The three lowest resonances of the mouth, in hertz.
+// The three lowest resonances of the mouth, in hertz. `mm` is a hum, with the lips closed.
 pub table Vowel | first: F64 | second: F64 | third: F64 {
   ah            | 750.0      | 1150.0      | 2800.0
   eh            | 520.0      | 1750.0      | 2650.0
@@ -9,9 +9,6 @@ pub table Vowel | first: F64 | second: F64 | third: F64 {
   oo            | 340.0      | 700.0       | 2600.0
   mm            | 280.0      | 1100.0      | 2300.0
 }
-
-// This is sung with the lips closed.
-pub const hummed_syllable = "mm"
 
 // The first of these spellings that's in a syllable decides its vowel. That's only a guess at
 // English, but it's enough to make the choir seem to have words.
@@ -22,7 +19,6 @@ const spellings: List<(Text, Vowel)> = [
 ]
 
 pub fn vowel_in(syllable: Str) -> Vowel {
-  if syllable == hummed_syllable { return :mm }
   letters = syllable.lower_ascii()
   spellings.first_where(((spelling, _)) => letters.contains(spelling))?.1 else :ah
 }

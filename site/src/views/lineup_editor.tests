@@ -6,7 +6,6 @@ import ../page_helpers {
 }
 import ../rules/carols { Carol }
 import ../rules/helpers { shuffled_plan_with_octaves }
-import ../rules/plan_code
 
 with test_tabs
 
