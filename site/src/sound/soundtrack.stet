@@ -65,8 +65,12 @@ pub fn render(visit: Visit) -> Stereo {
   // Nobody who has gone in is heard humming.
   claim before voice.hum(singer, _) { visit.present.has(singer) }
 
-  // All else that's added is four footsteps, the keynote and the door.
-  claim if succeeds { Stereo.add.calls.size == voice.sing.calls.size + 6 }
+  // Nothing is added but the voices, the keynote, and the street's four footsteps and its door.
+  claim if succeeds {
+    keynotes = voice.hum.calls.size + effects.pitch_pipe.calls.size
+    (footsteps, doors) = (4, 1)
+    Stereo.add.calls.size == voice.sing.calls.size + keynotes + footsteps + doors
+  }
 
   // The sound never clips.
   claim is_within(result.left, 1.0) and is_within(result.right, 1.0)
@@ -89,6 +93,11 @@ pub fn render(visit: Visit) -> Stereo {
     part = visit.cast.part_of(singer) else continue
     sung = voice.sing(singer, visit.notes_of(singer), schedule.seconds_per_eighth(visit))
     mix.add(sung, schedule.first_note, placing(part))
+  }
+
+  match keynote_at(visit) {
+    :hummed(singer, pitch) => mix.add(voice.hum(singer, pitch), schedule.arrival, hum_placing)
+    :piped(pitch) => mix.add(effects.pitch_pipe(pitch), schedule.arrival, pipe_placing)
   }
 
   mix.add_street_sounds(visit)
@@ -140,17 +149,13 @@ fn loudest_in(sound: [F64], at_least: F64) -> F64 {
   loudest
 }
 
+// The footsteps and the door.
 fn Stereo.add_street_sounds(edit self, visit: Visit) {
   // There are fewer feet at each door.
   footstep = effects.footstep()
   volume = 0.08 * F64(visit.present.size).sqrt()
   for pace, side in [-0.5, 0.2, -0.2, 0.5] {
     @add(footstep, 0.28 * F64(pace), Placing { volume, side })
-  }
-
-  match keynote_at(visit) {
-    :hummed(singer, pitch) => @add(voice.hum(singer, pitch), schedule.arrival, hum_placing)
-    :piped(pitch) => @add(effects.pitch_pipe(pitch), schedule.arrival, pipe_placing)
   }
 
   @add(effects.door_shutting(), schedule.door_shuts(visit), Placing { volume: 0.3 })
