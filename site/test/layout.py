@@ -178,7 +178,7 @@ def whatever_opens_above_the_page_fits_too():
     for width, text in [(360, 24), (360, 20), (360, 18), (360, 16), (1300, 24)]:
         set_screen(width, text)
         open_page(OCTAVES)
-        for control in [".lead", ".leader .octave", ".understudies .octave", ".add", ".tally button", MORE]:
+        for control in [".lead", ".lead-chip .octave", ".understudies .octave", ".add", ".tally button", MORE]:
             click(control)
             wait_for(".floating-panel")
             expect_no_faults(control, width, text)

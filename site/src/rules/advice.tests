@@ -1,4 +1,4 @@
-import ./helpers { plan_after, plan_of }
+import ./helpers { plan_of, varied_plan }
 import ./presets
 import ./verdict { pies_for }
 
@@ -16,7 +16,7 @@ test "advice wins the pies that it promises, and never costs one" (
   carol: Carol,
   changes: List<Change>,
 ) {
-  var plan = plan_after(changes)
+  var plan = varied_plan(changes)
   before = pies_for(evening(carol, plan))
   found = best_change(carol, plan) else return
   plan.apply(found.change)

@@ -1,4 +1,4 @@
-import ./helpers { plan_after, plan_of }
+import ./helpers { plan_of, varied_plan }
 import ./plan { Change }
 
 fn names_at(code: Str, door: Door) -> Text {
@@ -29,7 +29,7 @@ test "a part stays vacant rather than go to somebody who isn't listed" {
 
 // This goes through the evening as the carolers would, and fills a part only when it falls vacant.
 test "casting each door afresh matches handing parts on" (changes: List<Change>) {
-  plan = plan_after(changes)
+  plan = varied_plan(changes)
   var holders = plan.lineups.map(lineup => some(lineup.lead()))
   var at_home = List<Singer>()
   for door, host in plan.route.hosts {

@@ -13,7 +13,7 @@ pub fn plan_of(code: Str) -> Plan { plan_code.parse(code) else panic("{code} isn
 pub fn fifth_door(lineups: Str) -> Visit { Visit(:jingle, plan_of("ACDEBFGH-{lineups}"), 4) }
 
 // Every plan can be reached from this one by changes, so generated changes make varied plans.
-pub fn plan_after(changes: [Change]) -> Plan {
+pub fn varied_plan(changes: [Change]) -> Plan {
   var plan = plan_of("ABCDEFGH-BCE-HGF-DCA-FEG-AB")
   for change in changes { plan.apply(change) }
   plan

@@ -1,4 +1,4 @@
-import ./helpers { plan_after, plan_of, shuffled_plan_with_octaves }
+import ./helpers { plan_of }
 import ./plan_code
 
 const start = "ABCDEFGH-BCE-HG-DB-F-A"

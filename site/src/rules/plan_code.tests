@@ -1,4 +1,4 @@
-import ./helpers { plan_after, shuffled_plan_with_octaves }
+import ./helpers { shuffled_plan_with_octaves, varied_plan }
 import ./plan { Change }
 
 test "a plan with many octaves reads back from its code" {
@@ -7,7 +7,7 @@ test "a plan with many octaves reads back from its code" {
 }
 
 test "a plan reads back from its code" (changes: List<Change>) {
-  plan = plan_after(changes)
+  plan = varied_plan(changes)
   expect parse(write(plan)) == plan
 }
 

@@ -91,7 +91,7 @@ fn nearest_fit(visit: Visit, singer: Singer, part: Part) -> Octave? {
 }
 
 // Says how the note was given. It's spelled as the key is, so it's "D♭4" and never "C♯4".
-pub fn tuning(visit: Visit) -> Text {
+pub fn on_the_keynote(visit: Visit) -> Text {
   name = visit.key().title
   match keynote_at(visit) {
     :hummed(singer, pitch) => "{singer.title} hums the keynote, {name}{octave_number(pitch)}."

@@ -1,4 +1,4 @@
-import ./helpers { plan_after, plan_of }
+import ./helpers { plan_of, varied_plan }
 import ./carols { Carol }
 import ./choir { Door }
 import ./plan { Change }
@@ -29,7 +29,7 @@ test "one singer stands by with one lantern" {
 }
 
 test "every pie that's withheld has its reason" (carol: Carol, changes: List<Change>, door: Door) {
-  visit = Visit(carol, plan_after(changes), door)
+  visit = Visit(carol, varied_plan(changes), door)
   found = judge(visit)
   for merit in Merit.all {
     has_reason = found.is_silent or complaints(visit).any(remark => remark.merit == merit)

@@ -25,7 +25,7 @@ test "a singer with no part holds a lantern" {
 }
 
 test "the party shrinks by one at each door" (carol: Carol, changes: List<Change>) {
-  visits = evening(carol, helpers.plan_after(changes))
+  visits = evening(carol, helpers.varied_plan(changes))
   expect visits.map(visit => visit.present.size) == [8, 7, 6, 5, 4, 3, 2, 1]
 }
 

@@ -1,6 +1,6 @@
 import ../rules/carols { Carol }
 import ../rules/choir { Door, door_count }
-import ../rules/helpers { fifth_door, plan_after, plan_of }
+import ../rules/helpers { fifth_door, plan_of, varied_plan }
 import ../rules/plan { Change }
 import ../rules/presets
 import ./listening { impurity, loudness_of, peak, strength_of }
@@ -141,7 +141,7 @@ test "whatever the plan, the choir is all that's heard until the door shuts" (
   door: Door,
 ) {
   set_time_limit(120s)
-  expect_only_the_choir(Visit(carol, plan_after(changes), door))
+  expect_only_the_choir(Visit(carol, varied_plan(changes), door))
 }
 
 test "a full choir doesn't clip, and has died away before the next door" {

@@ -33,7 +33,7 @@ pub view DoorReport() {
         }
       </ul>
       <ul class="remarks">
-        <li>{remarks.tuning(@visit)}</li>
+        <li>{remarks.on_the_keynote(@visit)}</li>
         for text in @handovers { <li>{text}</li> }
         for remark in @complaints key remark.text { <li class="complaint">{remark.text}</li> }
         if @complaints.is_empty() { <li class="praise">"Not a note is out of place."</li> }

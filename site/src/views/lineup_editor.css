@@ -6,7 +6,7 @@ h2 { width: 4.2rem; margin: 0; font: 600 1.08rem/1.2 var(--font-heading); }
 .understudies { grid-area: 2 / 1 / 3 / 5; display: flex; flex-wrap: wrap; align-items: center; gap: 2px 3px; min-height: 0; }
 .then { padding: 0 .1rem; font: italic .85rem var(--font-heading); color: var(--muted-foreground); }
 
-.leader { display: flex; padding-right: .2rem; border-radius: 1rem; background: var(--popover); }
+.lead-chip { display: flex; padding-right: .2rem; border-radius: 1rem; background: var(--popover); }
 .lead, .add { height: var(--chip); min-height: 0; border-radius: 1rem; font-size: .85rem; }
 .lead { --muted-foreground: #151226; width: 4.7rem; min-width: 0; padding-block: 0; border: 0; font-weight: 700; color: #151226; background-color: var(--singer); }
 .add { grid-area: 1 / 4; gap: .2rem; min-width: 0; padding: 0 .4rem; border: 1px dashed var(--faint); color: var(--muted-foreground); background: none; font-weight: 400; }
@@ -24,8 +24,8 @@ h2 { width: 4.2rem; margin: 0; font: 600 1.08rem/1.2 var(--font-heading); }
 .drop { display: inline-grid; place-items: center; width: 1.3rem; height: var(--chip); min-height: 0; vertical-align: middle; font-size: .8rem; color: var(--muted-foreground); }
 .drop:hover { color: var(--fault); }
 
-.hint { display: grid; margin: 0 0 .25rem; padding: .35rem .5rem .5rem; border-bottom: 1px solid var(--border); }
-.hint small { color: var(--muted-foreground); }
+.menu-heading { display: grid; margin: 0 0 .25rem; padding: .35rem .5rem .5rem; border-bottom: 1px solid var(--border); }
+.menu-heading small { color: var(--muted-foreground); }
 
 /* The marks stand in columns, since every row leaves room for the tick, and no words can push them. */
 .lineup :global([role=option]) { display: grid; grid-template-columns: minmax(0, 1fr) .75rem; }

@@ -11,7 +11,7 @@ pub view LineupEditor(part: Part) {
 
   <div class="lineup" role="group" aria-label={part.title}>
     <h2>{part.title}</h2>
-    <span class="leader">
+    <span class="lead-chip">
       <LeadChoice part={part} lead={@lineup.lead()}/>
       <OctaveChoice part={part} singer={@lineup.lead()}/>
     </span>
@@ -26,7 +26,7 @@ pub view LineupEditor(part: Part) {
 view LeadChoice(part: Part, lead: Singer) {
   <menus.Select class="lead singer-{lead.name}" aria-label="{part.title} lead: {lead.title}">
     view label() { {lead.title} }
-    <Hint>"Who leads the {part.name}?"</Hint>
+    <MenuHeading>"Who leads the {part.name}?"</MenuHeading>
     for singer in Singer.all {
       <menus.Option selected={singer == lead} on.click={planner.change(:set_lead(part, singer))}>
         <Candidate singer={singer} part={part}/>
@@ -75,13 +75,13 @@ view UnderstudyChoice(part: Part, listed: List<Singer>) {
       <Icon name={icons.plus}/>
       if listed.size == 1 { "understudy" }
     }
-    <Hint>
+    <MenuHeading>
       if @unlisted.is_empty() {
         "Everyone is listed already."
       } else {
         "Who else could cover the {part.name}?"
       }
-    </Hint>
+    </MenuHeading>
     for singer in @unlisted {
       <menus.MenuItem on.click={planner.change(:place_understudy(part, singer, listed.size))}>
         <Candidate singer={singer} part={part}/>
@@ -107,7 +107,7 @@ view OctaveChoice(part: Part, singer: Singer) {
       }
       if @chosen != :as_written { "8" }
     }
-    <Hint>"How does {singer.title} sing the {part.name}?"</Hint>
+    <MenuHeading>"How does {singer.title} sing the {part.name}?"</MenuHeading>
     for octave in Octave.all {
       <menus.Option
         selected={octave == @chosen}
@@ -122,8 +122,8 @@ view OctaveChoice(part: Part, singer: Singer) {
   </menus.Select>
 }
 
-view Hint(children: view()) {
-  <p class="hint" role="presentation">
+view MenuHeading(children: view()) {
+  <p class="menu-heading" role="presentation">
     <b>children()</b>
     <small>"✓ in range at that door, ✕ out of range, · gone home"</small>
   </p>

@@ -109,7 +109,7 @@ test "a press in an understudy's octave menu doesn't pick the understudy up" {
   tab = open_tab(deck_with_melody("BCGH"))
   tab.resize(1280, 900)
   open_octaves(tab, "melody", "Gus")
-  tab.point_at(css(".hint b"), 20.0, 10.0)
+  tab.point_at(css(".menu-heading b"), 20.0, 10.0)
   tab.pointer_down()
   for x in [100.0, 30.0] { tab.point_at(css("[data-part=melody] .lineup"), x, 42.0) }
   tab.pointer_up()
@@ -183,7 +183,7 @@ test "in every menu that has marks, each door has one column, whichever row is c
   plan.apply(:set_lead(part, lead))
   plan.apply(:set_octave(part, lead, Octave.all[seed % 3]))
   listed = plan.lineup(part).singers.size
-  var buttons: List<(Text, Int)> = [(".lead", 8), (".leader .octave", 3), (".add", 8 - listed)]
+  var buttons: List<(Text, Int)> = [(".lead", 8), (".lead-chip .octave", 3), (".add", 8 - listed)]
   for place in 1..listed { buttons.push(("li:nth-child({place}) .octave", 3)) }
   tab = open_tab(link_for(Carol.all[seed % 3], plan))
   for width in [1300, 390, 320] {
