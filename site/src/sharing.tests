@@ -1,8 +1,7 @@
 // Copying a link and opening one. The question that a link may ask is in replacing.tests.
-import test_tabs { BrowserTab, css, open_blank_tab, open_tab }
+import test_tabs { BrowserTab, css, open_tab }
 import ./page_helpers {
-  add_understudy, flawless_deck, choose_lead, choose_octave, lineup, link_for, octaves, route,
-  total,
+  flawless_deck, choose_lead, choose_octave, lineup, link_for, octaves, route, total,
 }
 import ./rules/choir { Part, Singer }
 import ./rules/helpers { shuffled_plan_with_octaves }

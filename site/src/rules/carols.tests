@@ -1,5 +1,5 @@
 import ./choir { Part, door_count }
-import ./music { Chord, eighths_in_bar, pitch_name }
+import ./music { eighths_in_bar, pitch_name }
 
 fn melody(carol: Carol, door: Door, key: Key) -> Text {
   carol.line_at(door).steps.map(step => pitch_name(step.note_for(:melody).pitch_in(key))).join(" ")

@@ -1,12 +1,11 @@
 // No claim can say what a view draws, so these tests read the page back for shuffled plans, and
 // compare it with the evening whose rules are proved.
-import test_tabs { BrowserTab, css, open_tab }
+import test_tabs { css, open_tab }
 import ../page_helpers { link_for, look_at_door, row, total }
 import ../rules/carols { Carol }
 import ../rules/choir { Part, Singer }
 import ../rules/helpers { shuffled_plan, shuffled_plan_with_octaves }
 import ../rules/plan { Plan }
-import ../rules/plan_code
 import ../rules/remarks
 import ../rules/verdict { Merit, judge }
 import ../rules/visit { Visit, evening }
