@@ -16,10 +16,11 @@ pub table Key | title: Str | semitones: Int | letters: Int | sharps: Int {
 }
 
 // How far a singer moves the whole of a part from where it's written.
-pub table Octave | title: Str       | semitones: Int {
-  up             | "an octave up"   | 12
-  as_written     | "as written"     | 0
-  down           | "an octave down" | -12
+// `title` goes in a sentence, and `label` beside the line in the score and the sheet music.
+pub table Octave | title: Str       | label: Str    | semitones: Int {
+  up             | "an octave up"   | "octave up"   | 12
+  as_written     | "as written"     | "as written"  | 0
+  down           | "an octave down" | "octave down" | -12
 }
 
 // The notes of a chord, in semitones above C. `letters` counts letter names from C to its root.

@@ -108,6 +108,11 @@ fn parse_singer(initial: u8) -> Singer? {
   Singer.all.first_where(singer => singer.title[0] == initial)
 }
 
+// `next` follows a singer's initial. If it's no mark, they sing as written.
+fn octave_marked_by(next: u8?) -> Octave {
+  Octave.all.first_where(octave => mark(octave).bytes.first() == next) else :as_written
+}
+
 fn parse_lineup(group: Str) -> Lineup? {
   claim every lineup: Lineup {
     if group.bytes == marked_initials(lineup.singers, lineup.octaves) { result == some(lineup) }
@@ -127,12 +132,7 @@ fn parse_lineup(group: Str) -> Lineup? {
     }
 
     singers.push(try parse_singer(group[at]))
-    octave: Octave = match group.bytes.get(at + 1) {
-      some('u') => :up
-      some('d') => :down
-      else => :as_written
-    }
-
+    octave = octave_marked_by(group.bytes.get(at + 1))
     octaves.push(octave)
     at += 1 + mark(octave).size
   }

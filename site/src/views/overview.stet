@@ -95,7 +95,7 @@ view Voice(singer: Singer, octave: Octave, notes: List<Sung>, length: Int, step:
       <b>{singer.title}</b>
       if @is_high { <small>" too high"</small> } else if @is_low { <small>" too low"</small> }
     </p>
-    if octave != :as_written { <small class="moved">" octave {octave.name}"</small> }
+    if octave != :as_written { <small class="moved">" {octave.label}"</small> }
     <svg viewBox="0 -9 {length} 18" preserveAspectRatio="none" aria-hidden="true">
       for at, note in notes key at {
         <rect

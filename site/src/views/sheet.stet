@@ -119,7 +119,7 @@ view Staff(visit: Visit, part: Part, columns: List<Column>) {
   >
     <text class="label" y="-17">{part.title}</text>
     <text class="singer" y="-2">{@singer?.title else "nobody"}</text>
-    if @octave != :as_written { <text class="moved" y="14">"octave {@octave.name}"</text> }
+    if @octave != :as_written { <text class="moved" y="14">{@octave.label}</text> }
     for line in 0..5 {
       <path class="rule" d="M{staff_left} {y_of(2 * line)}H{staff_right}"/>
     }
