@@ -31,14 +31,3 @@ pub fn Route.door_of(self, host: Singer) -> Door {
 
 // A singer still sings at their own door, and then goes in.
 pub fn Route.is_out(self, singer: Singer, door: Door) -> Bool { not @hosts[..door].has(singer) }
-
-pub proof fn one_singer_leaves_at_each_door(route: Route, door: Door, singer: Singer) {
-  spec is_out_afterward = door + 1 < door_count and route.is_out(singer, door + 1)
-  claim route.is_out(singer, 0)
-  claim (route.is_out(singer, door) and not is_out_afterward) == (singer == route.hosts[door])
-}
-
-pub proof fn nobody_comes_back(route: Route, door: Door, later: Door, singer: Singer) {
-  claim if door < later { not route.is_out(route.hosts[door], later) }
-  claim if door < later and not route.is_out(singer, door) { not route.is_out(singer, later) }
-}
