@@ -1,11 +1,7 @@
-import ./helpers { shuffled_plan_with_octaves, varied_plan }
+import ./helpers { varied_plan }
 import ./plan { Change }
 
-test "a plan with many octaves reads back from its code" {
-  plan = shuffled_plan_with_octaves(each(0..100))
-  expect parse(write(plan)) == plan
-}
-
+// `a_code_reads_back` proves this of every plan, whatever its octaves.
 test "a plan reads back from its code" (changes: List<Change>) {
   plan = varied_plan(changes)
   expect parse(write(plan)) == plan
