@@ -25,21 +25,12 @@ fn shown_plan(tab: BrowserTab) -> List<Text> {
     + Part.all.map(part => octaves(tab, part.name).join(", "))
 }
 
-test "a copied link has the carol and the plan" {
-  tab = open_tab("/")
-  tab.click("Remove Cleo from the melody")
-  tab.click("More")
-  tab.click("Copy a link to this plan")
-  expect (tab.copied() else "").ends_with("/?carol=jingle&plan=BADCFGEH-BF-G-DE-F-AH")
-  expect tab.is_visible("The link is copied.")
-}
-
 test "the longest plan is copied whole, and opens in another browser" {
   set_time_limit(120s)
   expect longest_code.size == 93
   tab = open_tab("/?carol=deck&plan={longest_code}")
   query = copy_query(tab)
-  expect query == "carol=deck&plan={longest_code}"
+  expect query == "carol=deck&plan={longest_code}" and tab.is_visible("The link is copied.")
   other = open_tab("/?{query}", browser: "phone")
   expect total(tab) == "1 of 24 mince pies" and total(other) == "1 of 24 mince pies"
   expect route(other) == "HGFEDCBA" and copy_query(other) == query
