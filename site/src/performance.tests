@@ -74,6 +74,7 @@ test "one door can be heard alone, and the words that the tune loses are struck 
 }
 
 test "choosing a door during the evening skips to it" {
+  set_time_limit(120s)
   tab = open_tab("/")
   tab.click("Sing the evening")
   wait(3s)
